@@ -1,0 +1,2 @@
+# eddington
+Tracks the largest number n for which n items each reached at least n.
