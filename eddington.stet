@@ -3,8 +3,13 @@
 
 pub module
 
+import ./levels
 import ./scale
+import ./scores
 
 pub type Scale = scale.Scale
 pub type Positive = scale.Positive
 pub type FallingScale = scale.FallingScale
+
+pub type Goal = levels.Goal
+pub type Scores = scores.Scores

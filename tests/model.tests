@@ -1,0 +1,45 @@
+// A slow, plain version of the spec, which keeps every score and sorts them all. It calls nothing
+// of the package's, apart from building the scale that goes with each Rule.
+
+import eddington { Goal, Scale }
+
+pub type Rule = standard | from_three_by_two | squares | uneven
+
+// It starts below zero, has ties, and is short enough for tests to reach its top.
+const uneven: List<Int> = [-1, 0, 2, 2, 2, 7]
+
+pub fn Rule.scale(self) -> Scale {
+  match self {
+    :standard => Scale.standard()
+    :from_three_by_two => Scale.linear(3, 2)
+    :squares => Scale.squares()
+    :uneven => Scale.listed(uneven) catch _ { panic("the list rises") }
+  }
+}
+
+pub fn Rule.threshold(self, level: Int) -> Int? {
+  match self {
+    :standard => level
+    :from_three_by_two => 2 * level + 1
+    :squares => level * level
+    :uneven => uneven.get(level - 1)
+  }
+}
+
+pub fn Rule.level(self, scores: [Int]) -> Int {
+  var level = 0
+  for at, score in scores.sorted().reversed() {
+    if @threshold(at + 1) is some(threshold) and score >= threshold { level = at + 1 }
+  }
+
+  level
+}
+
+// Adds scores at the next threshold until the level rises.
+pub fn Rule.goal(self, scores: [Int]) -> Goal? {
+  level = @level(scores) + 1
+  threshold = try @threshold(level)
+  var more = copy scores
+  while @level(more) < level { more.push(threshold) }
+  Goal { level, threshold, missing: more.size - scores.size }
+}
