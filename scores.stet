@@ -1,5 +1,6 @@
 // The exact level of a stream of finished scores, such as the miles of each day's ride.
 
+import sorted
 import ./levels { Goal, count_toward, goal_after, is_goal, is_level, reaches }
 import ./scale { Positive, Scale }
 
@@ -23,14 +24,15 @@ pub type Scores {
 pub fn Scores.new(scale: Scale = Scale.standard()) -> Scores {
   claim result.seen.is_empty() and identical(result.scale, scale)
 
-  Scores { scale, pool: Pool { level: 0, above: Heap() }, seen: proof_only([]) }
+  Scores { scale, pool: Pool { level: 0, above: Heap(), tied: Heap() }, seen: proof_only([]) }
 }
 
-pub fn Scores.add(edit self, score: Int) {
+// Adds a score that was finished at the time `at`. Scores may come in any order.
+pub fn Scores.add(edit self, score: Int, at: Moment) {
   claim @seen == old @seen + [score] and identical(@scale, old @scale)
   claim @level() >= (old self).level()
 
-  @pool.offer(Kept { rank: @scale.rank(score) })
+  @pool.offer(Kept { rank: @scale.rank(score), at })
   @seen = proof_only(@seen + [score])
 }
 
@@ -38,6 +40,16 @@ pub fn Scores.level(self) -> Int {
   claim is_level(@scale, @seen, result)
 
   @pool.level
+}
+
+// Returns when the level was reached, or none at level 0. That's the time of the score that would
+// have completed it if all of them had come in order. It takes time in proportion to the level.
+pub fn Scores.reached_at(self) -> Moment? {
+  if @pool.level == 0 { return none }
+  var times = @pool.above.unordered().map(kept => kept.at)
+  times.extend(@pool.tied.unordered())
+  sorted.select_nth(edit times, @pool.level - 1, (a, b) => a < b)
+  times[@pool.level - 1]
 }
 
 // Returns what the next level requires, or none at the top of the scale. A finished score can't be
@@ -48,12 +60,21 @@ pub fn Scores.next(self) -> Goal? {
   goal_after(@scale, @pool.level, @pool.above.size)
 }
 
-type Kept { rank: Int }
+type Kept { rank: Int, at: Moment }
 
 fn ranks_lower(a: Kept, b: Kept) -> Bool { a.rank < b.rank }
 
-// The scores that still matter. `above` has those that count toward a higher level, lowest first.
-type Pool { level: Int, above: Heap<Kept> }
+fn is_later(a: Moment, b: Moment) -> Bool { a > b }
+
+// What still matters of the scores.
+type Pool {
+  level: Int,
+  // The scores that count toward a higher level, lowest first.
+  above: Heap<Kept>,
+  // The times of the earliest scores that count toward this level and no higher one, latest first.
+  // They only serve to date the level.
+  tied: Heap<Moment>,
+}
   claim @level >= 0
   claim is_heap(@above.items(), ranks_lower)
   claim every kept in @above.items() { kept.rank > @level }
@@ -72,6 +93,7 @@ fn Pool.offer(edit self, kept: Kept) {
     }
   }
 
+  if kept.rank == @level { keep_earliest(edit @tied, kept.at, @level) }
   if kept.rank <= @level { return }
   @above.push(kept, ranks_lower)
   if @above.size > @level { @rise_to(@level + 1) }
@@ -86,6 +108,20 @@ fn Pool.rise_to(edit self, level: Int) {
     if higher > level { @at_least(higher) == (old self).at_least(higher) }
   }
 
-  while @above.peek() is some(lowest) and lowest.rank <= level { @above.pop(ranks_lower) }
+  @tied.clear()
+  while @above.peek() is some(lowest) and lowest.rank <= level {
+    if lowest.rank == level { keep_earliest(edit @tied, lowest.at, level) }
+    @above.pop(ranks_lower)
+  }
+
   @level = level
+}
+
+// Adds a time, and keeps only the `count` earliest.
+fn keep_earliest(edit times: Heap<Moment>, at: Moment, count: Int) {
+  if times.size < count {
+    times.push(at, is_later)
+  } else if times.peek() is some(latest) and at < latest {
+    times.replace_first(at, is_later)
+  }
 }

@@ -43,3 +43,20 @@ pub fn Rule.goal(self, scores: [Int]) -> Goal? {
   while @level(more) < level { more.push(threshold) }
   Goal { level, threshold, missing: more.size - scores.size }
 }
+
+pub data Dated { score: Int, day: u8 }
+
+pub fn day(number: Int) -> Moment { Moment.epoch() + 24h * number }
+
+// The first day by whose end the scores so far had reached the level that all of them do.
+pub fn Rule.reached_at(self, stream: [Dated]) -> Moment? {
+  level = @level(stream.map(dated => dated.score))
+  if level == 0 { return none }
+  first = stream
+    .map(dated => dated.day)
+    .sorted()
+    .first_where(
+      last => @level(stream.filter(dated => dated.day <= last).map(dated => dated.score)) == level
+    )
+  day(try first)
+}
