@@ -10,6 +10,7 @@ import ./scores
 pub type Scale = scale.Scale
 pub type Positive = scale.Positive
 pub type FallingScale = scale.FallingScale
+pub type DifferentScales = scale.DifferentScales
 
 pub type Goal = levels.Goal
 pub type Scores = scores.Scores

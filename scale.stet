@@ -16,6 +16,13 @@ pub FallingScale is Shown {
   fn text(self) -> Text { "the threshold of level {@level} is below the one before it" }
 }
 
+// Two trackers can't be merged, since each has discarded what the other's scale might need.
+pub data DifferentScales {}
+
+pub DifferentScales is Shown {
+  fn text(self) -> Text { "the trackers have different scales" }
+}
+
 // Level n takes n items of at least n.
 pub fn Scale.standard() -> Scale {
   claim every level: Positive { result.exact_threshold(level) == level }

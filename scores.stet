@@ -2,7 +2,7 @@
 
 import sorted
 import ./levels { Goal, count_toward, goal_after, is_goal, is_level, reaches }
-import ./scale { Positive, Scale }
+import ./scale { DifferentScales, Positive, Scale }
 
 // Its memory grows with the level, and not with the number of scores.
 pub type Scores {
@@ -34,6 +34,21 @@ pub fn Scores.add(edit self, score: Int, at: Moment) {
 
   @pool.offer(Kept { rank: @scale.rank(score), at })
   @seen = proof_only(@seen + [score])
+}
+
+// Adds all the scores that `other` has seen. A score that both have seen counts twice.
+pub fn Scores.merge(edit self, other: Scores) fails DifferentScales {
+  claim fails == (old @scale != other.scale)
+  claim if fails { identical(self, old self) }
+  claim if succeeds {
+    @seen == old @seen + other.seen and identical(@scale, old @scale)
+  }
+
+  claim if succeeds { @level() >= max((old self).level(), other.level()) }
+
+  if @scale != other.scale { fail DifferentScales {} }
+  @pool.merge(other.pool)
+  @seen = proof_only(@seen + other.seen)
 }
 
 pub fn Scores.level(self) -> Int {
@@ -79,7 +94,9 @@ type Pool {
   claim is_heap(@above.items(), ranks_lower)
   claim every kept in @above.items() { kept.rank > @level }
 
-spec fn Pool.at_least(self, rank: Int) -> Int { @above.items().count(kept => kept.rank >= rank) }
+spec fn count_from(scores: [Kept], rank: Int) -> Int { scores.count(kept => kept.rank >= rank) }
+
+spec fn Pool.at_least(self, rank: Int) -> Int { count_from(@above.items(), rank) }
 
 // Takes in one score, which raises the level by one at most.
 fn Pool.offer(edit self, kept: Kept) {
@@ -97,6 +114,40 @@ fn Pool.offer(edit self, kept: Kept) {
   if kept.rank <= @level { return }
   @above.push(kept, ranks_lower)
   if @above.size > @level { @rise_to(@level + 1) }
+}
+
+// Whatever either pool has discarded is no use above the higher of their levels, so start there.
+fn Pool.merge(edit self, other: Pool) {
+  require @above.size <= @level
+
+  spec start = max(old @level, other.level)
+
+  claim @above.size <= @level and @level >= start
+  claim @level == start or (old self).at_least(@level) + other.at_least(@level) >= @level
+  claim every higher: Positive {
+    if higher > @level {
+      @at_least(higher) == (old self).at_least(higher) + other.at_least(higher)
+    }
+  }
+
+  if other.level > @level { @rise_to(other.level) }
+  if other.level == @level {
+    for at in other.tied.unordered() { keep_earliest(edit @tied, at, @level) }
+  }
+
+  for done, kept in other.above.unordered() {
+    invariant @above.size <= @level and @level >= start
+    invariant @level == start or (old self).at_least(@level) + other.at_least(@level) >= @level
+    invariant every higher: Positive {
+      if higher > @level {
+        @at_least(higher)
+          == (old self).at_least(higher) + count_from(other.above.items()[..done], higher)
+      }
+    }
+
+    @offer(kept)
+    prove count_from(other.above.items()[..done + 1], @level) <= other.at_least(@level)
+  }
 }
 
 // Moves up to a level, and discards the scores that count toward no higher one.

@@ -1,4 +1,4 @@
-import eddington { Goal, Scale, Scores }
+import eddington { DifferentScales, Goal, Scale, Scores }
 import ./model { Dated, Rule, day }
 
 // Small scores often tie, with each other and with a threshold.
@@ -45,4 +45,42 @@ test "small scores agree with a full sort" (rule: Rule, stream: List<(Small, u8)
 
 test "any scores agree with a full sort" (rule: Rule, stream: List<Dated>) {
   follow_model(rule, stream)
+}
+
+fn scores_of(rule: Rule, stream: [Dated]) -> Scores {
+  var scores = Scores.new(rule.scale())
+  for dated in stream { scores.add(dated.score, day(dated.day)) }
+  scores
+}
+
+test "two trackers at level 2 can merge into level 4" {
+  var spring = scores_of(:standard, [Dated { score: 9, day: 1 }, Dated { score: 4, day: 2 }])
+  spring.merge(scores_of(:standard, [Dated { score: 5, day: 7 }, Dated { score: 6, day: 3 }]))
+  expect spring.level() == 4 and spring.reached_at() == day(7)
+}
+
+test "a merge needs equal scales, and they needn't be copies of one" {
+  var scores = scores_of(:uneven, [Dated { score: 9, day: 1 }])
+  expect scores.merge(scores_of(:squares, [Dated { score: 9, day: 1 }])) fails DifferentScales {}
+  expect scores.merge(Scores.new(Scale.listed([-1, 0]))) fails DifferentScales {}
+  expect scores.level() == 1
+  scores.merge(scores_of(:uneven, [Dated { score: 9, day: 1 }]))
+  expect scores.level() == 2
+}
+
+test "merged trackers agree with a sort of all their scores" (
+  rule: Rule,
+  parts: List<List<(Small, u8)>>,
+) {
+  var whole = Scores.new(rule.scale()), stream = List<Dated>()
+  for at, part in parts {
+    dated = part.map(((score, number)) => Dated { score, day: number })
+    var scores = scores_of(rule, dated)
+
+    // Merging both ways also merges trackers that came from merges.
+    if at % 2 == 0 { swap(edit whole, edit scores) }
+    whole.merge(scores)
+    stream.extend(dated)
+    expect_model(whole, rule, stream)
+  }
 }
