@@ -6,6 +6,7 @@ pub module
 import ./levels
 import ./scale
 import ./scores
+import ./tallies
 
 pub type Scale = scale.Scale
 pub type Positive = scale.Positive
@@ -14,3 +15,6 @@ pub type DifferentScales = scale.DifferentScales
 
 pub type Goal = levels.Goal
 pub type Scores = scores.Scores
+pub type Tallies<K: Key + Copy + Owned> = tallies.Tallies<K>
+pub type NegativeIncrement = tallies.NegativeIncrement
+pub type Overflow = tallies.Overflow

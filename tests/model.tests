@@ -60,3 +60,13 @@ pub fn Rule.reached_at(self, stream: [Dated]) -> Moment? {
     )
   day(try first)
 }
+
+// With few keys and small amounts, totals often tie and cross one threshold at a time.
+pub type Few = Int where 0 <= it <= 7
+pub data Increment { key: Few, amount: Few }
+
+pub fn totals_of(stream: [Increment]) -> Map<Int, Int> {
+  var totals = Map<Int, Int>()
+  for increment in stream { totals.get_or_insert(increment.key, 0) += increment.amount }
+  totals
+}

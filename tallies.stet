@@ -1,0 +1,77 @@
+// The exact level of scores that grow by increments, such as the citations of each paper.
+
+import ./ladder { Ladder }
+import ./levels { Goal, count_toward, goal_after, is_goal, is_level, reaches }
+import ./scale { Positive, Scale }
+
+// An increment can't be negative, since a level never falls.
+pub data NegativeIncrement { amount: Int }
+
+pub NegativeIncrement is Shown {
+  fn text(self) -> Text { "the increment {@amount} is negative" }
+}
+
+pub data Overflow {}
+
+pub Overflow is Shown {
+  fn text(self) -> Text { "a total would be too large for an Int" }
+}
+
+// Keeps a total for every key, since any of them may yet grow to matter.
+pub type Tallies<K: Key + Copy + Owned> {
+  pub readonly scale: Scale,
+  // The keys are in the order in which they were first added.
+  pub readonly totals: Map<K, Int>,
+  ladder: Ladder,
+}
+  claim every _, total in @totals { total >= 0 }
+  claim reaches(@scale, @totals.values(), @ladder.level)
+  claim every higher: Positive {
+    if higher > @ladder.level {
+      @ladder.at_least(higher) == count_toward(@scale, @totals.values(), higher)
+    }
+  }
+
+pub fn Tallies.new(scale: Scale = Scale.standard()) -> Tallies<K> {
+  claim result.totals.is_empty() and identical(result.scale, scale)
+
+  Tallies { scale, totals: Map(), ladder: Ladder.new() }
+}
+
+// Adds to a key's total. A new key starts at 0.
+pub fn Tallies.add(edit self, key: K, amount: Int) fails NegativeIncrement | Overflow {
+  spec sum = ((old @totals).get(key) else 0) + amount
+
+  claim fails == (amount < 0 or sum > Int.max_value())
+  claim if fails { identical(self, old self) } else { @totals.get(key) == sum }
+  claim every other: K {
+    other == key or @totals.get(other) == (old @totals).get(other)
+  }
+
+  claim @level() >= (old self).level() and identical(@scale, old @scale)
+
+  if amount < 0 { fail NegativeIncrement { amount } }
+  if edit @totals.get(key) is some(total) {
+    before = total
+    total = before.checked_add(amount) else fail Overflow {}
+    @ladder.lift(@scale.rank(before), @scale.rank(total))
+  } else {
+    @totals.set(key, amount)
+    @ladder.lift(0, @scale.rank(amount))
+  }
+}
+
+pub fn Tallies.level(self) -> Int {
+  claim is_level(@scale, @totals.values(), result)
+
+  proof @ladder.ahead_is_the_most()
+  @ladder.level
+}
+
+// Returns what the next level requires, or none at the top of the scale.
+pub fn Tallies.next(self) -> Goal? {
+  claim is_goal(@scale, @totals.values(), @level(), result)
+
+  proof @ladder.ahead_is_the_most()
+  goal_after(@scale, @ladder.level, @ladder.ahead)
+}
