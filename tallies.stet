@@ -1,5 +1,6 @@
 // The exact level of scores that grow by increments, such as the citations of each paper.
 
+import ./dates { Dates }
 import ./ladder { Ladder }
 import ./levels { Goal, count_toward, goal_after, is_goal, is_level, reaches }
 import ./scale { Positive, Scale }
@@ -23,6 +24,7 @@ pub type Tallies<K: Key + Copy + Owned> {
   // The keys are in the order in which they were first added.
   pub readonly totals: Map<K, Int>,
   ladder: Ladder,
+  dates: Dates,
 }
   claim every _, total in @totals { total >= 0 }
   claim reaches(@scale, @totals.values(), @ladder.level)
@@ -35,11 +37,11 @@ pub type Tallies<K: Key + Copy + Owned> {
 pub fn Tallies.new(scale: Scale = Scale.standard()) -> Tallies<K> {
   claim result.totals.is_empty() and identical(result.scale, scale)
 
-  Tallies { scale, totals: Map(), ladder: Ladder.new() }
+  Tallies { scale, totals: Map(), ladder: Ladder.new(), dates: Dates.new() }
 }
 
-// Adds to a key's total. A new key starts at 0.
-pub fn Tallies.add(edit self, key: K, amount: Int) fails NegativeIncrement | Overflow {
+// Adds to a key's total, at the time `at`. A new key starts at 0.
+pub fn Tallies.add(edit self, key: K, amount: Int, at: Moment) fails NegativeIncrement | Overflow {
   spec sum = ((old @totals).get(key) else 0) + amount
 
   claim fails == (amount < 0 or sum > Int.max_value())
@@ -59,6 +61,8 @@ pub fn Tallies.add(edit self, key: K, amount: Int) fails NegativeIncrement | Ove
     @totals.set(key, amount)
     @ladder.lift(0, @scale.rank(amount))
   }
+
+  @dates.record(@ladder.level, at)
 }
 
 pub fn Tallies.level(self) -> Int {
@@ -67,6 +71,10 @@ pub fn Tallies.level(self) -> Int {
   proof @ladder.ahead_is_the_most()
   @ladder.level
 }
+
+// Returns when the level was reached, or none at level 0. It's exact if the increments came in
+// order of time. Otherwise it's a time by which the level had certainly been reached.
+pub fn Tallies.reached_at(self) -> Moment? { @dates.reached_at }
 
 // Returns what the next level requires, or none at the top of the scale.
 pub fn Tallies.next(self) -> Goal? {

@@ -63,10 +63,28 @@ pub fn Rule.reached_at(self, stream: [Dated]) -> Moment? {
 
 // With few keys and small amounts, totals often tie and cross one threshold at a time.
 pub type Few = Int where 0 <= it <= 7
-pub data Increment { key: Few, amount: Few }
+pub data Increment { key: Few, amount: Few, day: u8 }
 
 pub fn totals_of(stream: [Increment]) -> Map<Int, Int> {
   var totals = Map<Int, Int>()
   for increment in stream { totals.get_or_insert(increment.key, 0) += increment.amount }
   totals
+}
+
+// The first day by whose end the totals so far had reached a level.
+pub fn Rule.totals_reached_at(self, stream: [Increment], level: Int) -> Moment? {
+  if level == 0 { return none }
+  first = stream
+    .map(increment => increment.day)
+    .sorted()
+    .first_where(
+      last => @level(totals_of(stream.filter(increment => increment.day <= last)).values()) >= level
+    )
+  day(try first)
+}
+
+// Whether a level's date lies between the day when it was really reached and the stream's last day.
+pub fn Rule.is_safe_date(self, stream: [Increment], level: Int, date: Moment?) -> Bool {
+  earliest = @totals_reached_at(stream, level) else return level == 0 and date is none
+  date is some(at) and at >= earliest and stream.any(increment => day(increment.day) == at)
 }
