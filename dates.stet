@@ -18,3 +18,12 @@ pub fn Dates.record(edit self, level: Int, at: Moment) {
     @reached_at = @latest
   }
 }
+
+// Notes the level that a tracker has after a merge. If either side had that level by itself, its
+// date stands, or the earlier one if both did.
+pub fn Dates.merge(edit self, other: Dates, level: Int) {
+  if other.latest is some(at) { @record(level, at) }
+  if other.level == level and other.reached_at is some(theirs) and @reached_at is some(ours) {
+    @reached_at = min(ours, theirs)
+  }
+}

@@ -3,7 +3,7 @@
 import ./dates { Dates }
 import ./ladder { Ladder }
 import ./levels { Goal, count_toward, goal_after, is_goal, is_level, reaches }
-import ./scale { Positive, Scale }
+import ./scale { DifferentScales, Positive, Scale }
 
 // An increment can't be negative, since a level never falls.
 pub data NegativeIncrement { amount: Int }
@@ -42,7 +42,7 @@ pub fn Tallies.new(scale: Scale = Scale.standard()) -> Tallies<K> {
 
 // Adds to a key's total, at the time `at`. A new key starts at 0.
 pub fn Tallies.add(edit self, key: K, amount: Int, at: Moment) fails NegativeIncrement | Overflow {
-  spec sum = ((old @totals).get(key) else 0) + amount
+  spec sum = (old self).total(key) + amount
 
   claim fails == (amount < 0 or sum > Int.max_value())
   claim if fails { identical(self, old self) } else { @totals.get(key) == sum }
@@ -53,6 +53,37 @@ pub fn Tallies.add(edit self, key: K, amount: Int, at: Moment) fails NegativeInc
   claim @level() >= (old self).level() and identical(@scale, old @scale)
 
   if amount < 0 { fail NegativeIncrement { amount } }
+  @credit(key, amount)
+  @dates.record(@ladder.level, at)
+}
+
+// Adds each of `other`'s totals to the same key's total here. It takes time in proportion to the
+// number of keys in `other`, so merge the smaller tracker into the larger.
+pub fn Tallies.merge(edit self, other: Tallies<K>) fails DifferentScales | Overflow {
+  claim fails
+    == (old @scale != other.scale
+      or any key, amount in other.totals { (old self).total(key) + amount > Int.max_value() })
+  claim if fails { identical(self, old self) }
+  claim if succeeds {
+    every key: K {
+      @totals.has(key) == ((old @totals).has(key) or other.totals.has(key))
+        and @total(key) == (old self).total(key) + other.total(key)
+    }
+  }
+
+  claim @level() >= (old self).level() and identical(@scale, old @scale)
+
+  if @scale != other.scale { fail DifferentScales {} }
+
+  // Every sum is checked first, so that a refused merge changes nothing.
+  if other.totals.any((key, amount) => @total(key).checked_add(amount) is none) { fail Overflow {} }
+  for key, amount in other.totals { @credit(key, amount) }
+  @dates.merge(other.dates, @ladder.level)
+}
+
+fn Tallies.credit(edit self, key: K, amount: Int) fails Overflow {
+  require amount >= 0
+
   if edit @totals.get(key) is some(total) {
     before = total
     total = before.checked_add(amount) else fail Overflow {}
@@ -61,9 +92,10 @@ pub fn Tallies.add(edit self, key: K, amount: Int, at: Moment) fails NegativeInc
     @totals.set(key, amount)
     @ladder.lift(0, @scale.rank(amount))
   }
-
-  @dates.record(@ladder.level, at)
 }
+
+// Returns a key's total, which is 0 if it has never been added.
+pub fn Tallies.total(self, key: K) -> Int { @totals.get(key) else 0 }
 
 pub fn Tallies.level(self) -> Int {
   claim is_level(@scale, @totals.values(), result)

@@ -1,4 +1,4 @@
-import eddington { Goal, NegativeIncrement, Overflow, Scale, Tallies }
+import eddington { DifferentScales, Goal, NegativeIncrement, Overflow, Scale, Tallies }
 import ./model { Increment, Rule, day, totals_of }
 
 test "citations raise a scholar's level" {
@@ -56,4 +56,52 @@ fn tallies_of(rule: Rule, stream: [Increment]) -> Tallies<Int> {
 test "the date is exact when increments come in order" (rule: Rule, stream: List<Increment>) {
   tallies = tallies_of(rule, stream.sorted_by(increment => increment.day))
   expect tallies.reached_at() == rule.totals_reached_at(stream, tallies.level())
+}
+
+test "a merge adds up the totals of a key that both sides have" {
+  var journal = Tallies<Text>.new(), preprints = Tallies<Text>.new()
+  for title in ["moths", "owls"] {
+    journal.add(title, 1, day(3))
+    preprints.add(title, 1, day(5))
+  }
+
+  journal.merge(preprints)
+  expect journal.level() == 2 and journal.reached_at() == day(5)
+  expect journal.total("owls") == 2 and journal.total("bats") == 0
+}
+
+test "a level that one side had keeps its date, or the earlier one if both had it" {
+  early = tallies_of(:standard, [Increment { key: 0, amount: 1, day: 2 }])
+  other = each(
+    Increment { key: 1, amount: 0, day: 1 },
+    Increment { key: 1, amount: 0, day: 9 },
+    Increment { key: 1, amount: 1, day: 9 },
+  )
+  var left = copy early, right = tallies_of(:standard, [other])
+  left.merge(right)
+  right.merge(early)
+  expect left.reached_at() == day(2) and right.reached_at() == day(2)
+}
+
+test "a refused merge changes nothing" {
+  var tallies = Tallies<Text>.new(), other = Tallies<Text>.new()
+  tallies.add("full", Int.max_value(), day(1))
+  for key in ["first", "full"] { other.add(key, 5, day(2)) }
+  expect tallies.merge(other) fails Overflow {}
+  expect tallies.merge(Tallies<Text>.new(Scale.squares())) fails DifferentScales {}
+  expect tallies.totals.size == 1 and tallies.level() == 1 and tallies.reached_at() == day(1)
+}
+
+test "merged tallies agree with a sort of all their totals" (
+  rule: Rule,
+  parts: List<List<Increment>>,
+) {
+  var whole = Tallies<Int>.new(rule.scale()), stream = List<Increment>()
+  for at, part in parts {
+    var tallies = tallies_of(rule, part)
+    if at % 2 == 0 { swap(edit whole, edit tallies) }
+    whole.merge(tallies)
+    stream.extend(part)
+    expect_model(whole, rule, stream)
+  }
 }
