@@ -4,6 +4,7 @@
 pub module
 
 import ./levels
+import ./plans
 import ./scale
 import ./scores
 import ./tallies
@@ -18,3 +19,5 @@ pub type Scores = scores.Scores
 pub type Tallies<K: Key + Copy + Owned> = tallies.Tallies<K>
 pub type NegativeIncrement = tallies.NegativeIncrement
 pub type Overflow = tallies.Overflow
+pub type Plan<K: Owned> = plans.Plan<K>
+pub type TopUp<K: Owned> = plans.TopUp<K>

@@ -3,6 +3,7 @@
 import ./dates { Dates }
 import ./ladder { Ladder }
 import ./levels { Goal, count_toward, goal_after, is_goal, is_level, reaches }
+import ./plans { Plan, cheapest }
 import ./scale { DifferentScales, Positive, Scale }
 
 // An increment can't be negative, since a level never falls.
@@ -115,3 +116,7 @@ pub fn Tallies.next(self) -> Goal? {
   proof @ladder.ahead_is_the_most()
   goal_after(@scale, @ladder.level, @ladder.ahead)
 }
+
+// Returns the increments that reach the next level with the smallest sum, or none at the top of the
+// scale. It looks at every key.
+pub fn Tallies.cheapest_plan(self) -> Plan<K>? { cheapest(@totals, try @next()) }

@@ -88,3 +88,20 @@ pub fn Rule.is_safe_date(self, stream: [Increment], level: Int, date: Moment?) -
   earliest = @totals_reached_at(stream, level) else return level == 0 and date is none
   date is some(at) and at >= earliest and stream.any(increment => day(increment.day) == at)
 }
+
+// Tries raising every subset of the totals to the threshold, and making up the rest with new keys.
+pub fn least_cost(totals: [Int], goal: Goal) -> Int {
+  var least = Int.max_value()
+  for subset in 0..1 << totals.size {
+    var cost = 0, members = 0
+    for at, total in totals {
+      if ((subset >> at) & 1) == 0 { continue }
+      cost += max(goal.threshold - total, 0)
+      members += 1
+    }
+
+    least = min(least, cost + max(goal.level - members, 0) * max(goal.threshold, 0))
+  }
+
+  least
+}

@@ -1,5 +1,5 @@
 import eddington { DifferentScales, Goal, NegativeIncrement, Overflow, Scale, Tallies }
-import ./model { Increment, Rule, day, totals_of }
+import ./model { Increment, Rule, day, least_cost, totals_of }
 
 test "citations raise a scholar's level" {
   var papers = Tallies<Text>.new()
@@ -104,4 +104,51 @@ test "merged tallies agree with a sort of all their totals" (
     stream.extend(part)
     expect_model(whole, rule, stream)
   }
+}
+
+test "the cheapest plan tops up the nearest keys, and the oldest of those that tie" {
+  var papers = Tallies<Text>.new()
+  for (title, count) in [("ants", 0), ("bats", 1), ("cats", 9), ("dogs", 2), ("eels", 1)] {
+    papers.add(title, count, day(1))
+  }
+
+  plan = papers.cheapest_plan() else panic("the scale has no top")
+  expect plan.goal == Goal { level: 3, threshold: 3, missing: 2 }
+  expect plan.top_ups.map(top_up => "{top_up.key}+{top_up.amount}") == ["dogs+1", "bats+2"]
+  expect plan.new_keys == 0 and plan.cost == 3
+}
+
+test "a plan can cost more than an Int holds" {
+  var tallies = Tallies<Text>.new(Scale.listed([1, Int.max_value()]))
+  tallies.add("only", 1, day(1))
+  plan = tallies.cheapest_plan() else panic("there's a second level")
+  expect plan.new_keys == 1 and plan.cost == 2 * i128(Int.max_value()) - 1
+}
+
+test "a plan reaches the next level, and nothing cheaper does" (
+  rule: Rule,
+  stream: List<Increment>,
+) {
+  var tallies = tallies_of(rule, stream)
+  totals = totals_of(stream).values()
+  plan = tallies.cheapest_plan() else {
+    expect rule.goal(totals) is none
+    return
+  }
+
+  expect plan.goal == rule.goal(totals)
+  expect plan.cost == least_cost(totals, plan.goal)
+
+  var spent = 0
+  for top_up in plan.top_ups {
+    tallies.add(top_up.key, top_up.amount, day(0))
+    spent += top_up.amount
+  }
+
+  for n in 0..plan.new_keys {
+    tallies.add(100 + n, max(plan.goal.threshold, 0), day(0))
+    spent += tallies.total(100 + n)
+  }
+
+  expect tallies.level() == plan.goal.level and spent == plan.cost
 }
