@@ -7,6 +7,7 @@ import ./levels
 import ./plans
 import ./scale
 import ./scores
+import ./sketch
 import ./tallies
 
 pub type Scale = scale.Scale
@@ -21,3 +22,4 @@ pub type NegativeIncrement = tallies.NegativeIncrement
 pub type Overflow = tallies.Overflow
 pub type Plan<K: Owned> = plans.Plan<K>
 pub type TopUp<K: Owned> = plans.TopUp<K>
+pub type Sketch = sketch.Sketch

@@ -1,0 +1,89 @@
+// An approximate level of finished scores, in little memory. Each score's rank is rounded down, so
+// that many scores share one counter. Rounding down is why it never overstates the level.
+
+import ./dates { Dates }
+import ./ladder { Ladder }
+import ./levels { Goal, count_toward, goal_after, is_level, reaches }
+import ./scale { Positive, Scale }
+
+// Its level is below the exact one by less than one part in `precision`. It keeps at most
+// 64 * precision counters, however high the level is.
+pub type Sketch {
+  pub readonly scale: Scale,
+  pub readonly precision: Positive,
+  ladder: Ladder,
+  dates: Dates,
+  // Every score that was ever added. Only proofs have this list.
+  pub readonly seen: ProofOnly<List<Int>>,
+}
+  claim reaches(@scale, @seen, @ladder.level)
+
+  // No score is counted at a higher rank than its own.
+  claim every higher: Positive {
+    if higher > @ladder.level {
+      @ladder.at_least(higher) <= count_toward(@scale, @seen, higher)
+    }
+  }
+
+  // Nor at a much lower one.
+  claim every higher: Positive {
+    every exact: Positive {
+      if higher > @ladder.level and rounds_to_at_least(exact, higher, @precision) {
+        @ladder.at_least(higher) >= count_toward(@scale, @seen, exact)
+      }
+    }
+  }
+
+spec fn rounds_to_at_least(rank: Int, lowest: Int, precision: Int) -> Bool {
+  (rank - (lowest - 1)) * precision >= rank
+}
+
+pub fn Sketch.new(scale: Scale = Scale.standard(), precision: Positive = 100) -> Sketch {
+  claim result.seen.is_empty() and identical(result.scale, scale) and result.precision == precision
+
+  Sketch { scale, precision, ladder: Ladder.new(), dates: Dates.new(), seen: proof_only([]) }
+}
+
+// Adds a score that was finished at the time `at`.
+pub fn Sketch.add(edit self, score: Int, at: Moment) {
+  claim @seen == old @seen + [score]
+  claim identical(@scale, old @scale) and @precision == old @precision
+  claim @level() >= (old self).level()
+
+  rank = @scale.rank(score)
+  if rank > @ladder.level {
+    // A score that counts toward the next level is never rounded below it, so that `next` is right.
+    @ladder.lift(0, max(round_down(rank, @precision), @ladder.level + 1))
+  }
+
+  @dates.record(@ladder.level, at)
+  @seen = proof_only(@seen + [score])
+}
+
+pub fn Sketch.level(self) -> Int {
+  claim reaches(@scale, @seen, result)
+  claim every exact: Positive {
+    if is_level(@scale, @seen, exact) { result <= exact and (exact - result) * @precision < exact }
+  }
+
+  proof @ladder.ahead_is_the_most()
+  @ladder.level
+}
+
+// Returns a time by which the level had certainly been reached, or none at level 0.
+pub fn Sketch.reached_at(self) -> Moment? { @dates.reached_at }
+
+// Returns what the sketch needs to show the next level, or none at the top of the scale. The exact
+// level may need less.
+pub fn Sketch.next(self) -> Goal? { goal_after(@scale, @ladder.level, @ladder.ahead) }
+
+// Rounds down to a multiple of a power of two, which leaves `precision` values between any rank and
+// twice that rank.
+fn round_down(rank: Positive, precision: Positive) -> Int {
+  claim result <= rank and (rank - result) * precision < rank
+
+  most = rank / precision
+  var step = 1
+  while step <= most / 2 { step *= 2 }
+  rank - rank % step
+}

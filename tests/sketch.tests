@@ -1,0 +1,68 @@
+import eddington { Scale, Sketch }
+import ./model { Dated, Rule, day }
+
+// These are coarse enough that a short stream loses something to rounding.
+type Precision = Int where 1 <= it <= 4
+type Small = Int where -2 <= it <= 40
+
+fn sketch_of(rule: Rule, precision: Precision, stream: [Dated]) -> Sketch {
+  var sketch = Sketch.new(rule.scale(), precision)
+  for dated in stream { sketch.add(dated.score, day(dated.day)) }
+  sketch
+}
+
+fn with_days(stream: [(Small, u8)]) -> List<Dated> {
+  stream.map(((score, number)) => Dated { score, day: number })
+}
+
+fn expect_bounds(sketch: Sketch, rule: Rule, stream: [Dated]) {
+  exact = rule.level(stream.map(dated => dated.score))
+  expect sketch.level() <= exact
+  expect exact == 0 or (exact - sketch.level()) * sketch.precision < exact
+
+  // The scores up to its date really do reach its level.
+  expect (sketch.reached_at() is none) == (sketch.level() == 0)
+  date = sketch.reached_at() else return
+  so_far = stream.filter(dated => day(dated.day) <= date)
+  expect rule.level(so_far.map(dated => dated.score)) >= sketch.level()
+}
+
+test "rounding can cost a few levels" {
+  var sketch = Sketch.new(Scale.standard(), 4)
+  for n in 1..=19 { sketch.add(19, day(n)) }
+  expect sketch.level() == 16 and sketch.reached_at() == day(16)
+}
+
+test "a sketch stays close below the exact level" (
+  rule: Rule,
+  precision: Precision,
+  small: List<(Small, u8)>,
+) {
+  stream = with_days(small)
+  for size in 0..=stream.size {
+    expect_bounds(sketch_of(rule, precision, stream[..size]), rule, stream[..size])
+  }
+}
+
+test "any scores keep a sketch in bounds" (rule: Rule, precision: Precision, stream: List<Dated>) {
+  expect_bounds(sketch_of(rule, precision, stream), rule, stream)
+}
+
+test "meeting a sketch's goal raises its level" (
+  rule: Rule,
+  precision: Precision,
+  small: List<(Small, u8)>,
+) {
+  var sketch = sketch_of(rule, precision, with_days(small))
+  goal = sketch.next() else {
+    expect rule.threshold(sketch.level() + 1) is none
+    return
+  }
+
+  for _ in 0..goal.missing {
+    expect sketch.level() == goal.level - 1
+    sketch.add(goal.threshold, day(0))
+  }
+
+  expect sketch.level() == goal.level
+}
