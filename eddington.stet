@@ -16,10 +16,11 @@ pub type FallingScale = scale.FallingScale
 pub type DifferentScales = scale.DifferentScales
 
 pub type Goal = levels.Goal
+pub type Overflow = levels.Overflow
 pub type Scores = scores.Scores
 pub type Tallies<K: Key + Copy + Owned> = tallies.Tallies<K>
 pub type NegativeIncrement = tallies.NegativeIncrement
-pub type Overflow = tallies.Overflow
 pub type Plan<K: Owned> = plans.Plan<K>
 pub type TopUp<K: Owned> = plans.TopUp<K>
 pub type Sketch = sketch.Sketch
+pub type DifferentPrecisions = sketch.DifferentPrecisions

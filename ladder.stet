@@ -1,6 +1,7 @@
 // A level that's kept up to date as items rise in rank. It only counts the items at each rank above
 // the level, so a change takes constant time.
 
+import ./levels { Overflow }
 import ./scale { Positive }
 
 pub type Ladder {
@@ -14,8 +15,10 @@ pub type Ladder {
   claim every rank, count in @counts { rank > @level and count > 0 }
 
 // How many items have this rank or a higher one. It's only meaningful above the level.
-pub spec fn Ladder.at_least(self, rank: Int) -> Int {
-  @counts.entry_list().sum(entry => if entry.key >= rank { entry.value } else { 0 })
+pub spec fn Ladder.at_least(self, rank: Int) -> Int { sum_from(@counts, rank) }
+
+spec fn sum_from(counts: Map<Int, Int>, rank: Int) -> Int {
+  counts.entry_list().sum(entry => if entry.key >= rank { entry.value } else { 0 })
 }
 
 pub fn Ladder.new() -> Ladder {
@@ -50,6 +53,80 @@ pub fn Ladder.lift(edit self, from: Int, to: Int) {
     @level += 1
     if @counts.swap_remove(@level) is some(count) { @ahead -= count }
   }
+}
+
+// Adds another ladder's items. The time that it takes depends on how many ranks they have, and not
+// on how far the level rises.
+pub fn Ladder.merge(edit self, other: Ladder) fails Overflow {
+  spec start = max(old @level, other.level)
+
+  claim fails == (old @ahead + other.ahead > Int.max_value())
+  claim if fails { identical(self, old self) } else { @level >= start }
+  claim if succeeds and @level > start {
+    (old self).at_least(@level) + other.at_least(@level) >= @level
+  }
+
+  claim if succeeds {
+    every higher: Positive {
+      if higher > @level {
+        @at_least(higher) == (old self).at_least(higher) + other.at_least(higher)
+      }
+    }
+  }
+
+  items = @ahead.checked_add(other.ahead) else fail Overflow {}
+  add_counts(edit @counts, other.counts)
+  level = highest_level(@counts, max(@level, other.level), items)
+  @counts.retain((rank, _) => rank > level)
+  @level = level
+  @ahead = @counts.values().sum()
+}
+
+fn add_counts(edit counts: Map<Int, Int>, more: Map<Int, Int>) {
+  proved require (every _, count in counts { count > 0 }) and every _, count in more { count > 0 }
+
+  claim every _, count in counts { count > 0 }
+  claim counts.values().sum() == (old counts).values().sum() + more.values().sum()
+  claim every rank: Positive {
+    sum_from(counts, rank) == sum_from(old counts, rank) + sum_from(more, rank)
+  }
+
+  for done in 0..more.size {
+    invariant every _, count in counts { count > 0 }
+    invariant counts.values().sum() == (old counts).values().sum() + more.values()[..done].sum()
+    invariant every rank: Positive {
+      sum_from(counts, rank)
+        == sum_from(old counts, rank)
+          + more.entry_list()[..done].sum(entry => if entry.key >= rank { entry.value } else { 0 })
+    }
+
+    counts.get_or_insert(more.key_at(done), 0) += more.value_at(done)
+  }
+}
+
+// Returns the highest level that the counted items reach, or `start` if that's higher.
+fn highest_level(counts: Map<Int, Int>, start: Int, items: Int) -> Int {
+  proved require start >= 0 and items == counts.values().sum()
+  proved require every _, count in counts { count > 0 }
+
+  claim result == start or (result > start and sum_from(counts, result) >= result)
+  claim sum_from(counts, result + 1) <= result
+
+  var low = start, high = max(start, items)
+  while low < high {
+    invariant low == start or (low > start and sum_from(counts, low) >= low)
+    invariant low <= high and sum_from(counts, high + 1) <= high
+
+    middle = high - (high - low) / 2
+    var reached = 0
+    for rank, count in counts {
+      if rank >= middle { reached += count }
+    }
+
+    if reached >= middle { low = middle } else { high = middle - 1 }
+  }
+
+  low
 }
 
 // Since fewer items are ahead than the next level needs, no higher level has been reached.

@@ -5,6 +5,12 @@ import ./scale { Positive, Scale }
 // To reach `level`, `missing` more items each have to reach `threshold`.
 pub data Goal { level: Int, threshold: Int, missing: Int }
 
+pub data Overflow {}
+
+pub Overflow is Shown {
+  fn text(self) -> Text { "a total would be too large for an Int" }
+}
+
 // Returns the goal after `level`, when `ahead` items already count toward it.
 internal fn goal_after(scale: Scale, level: Int, ahead: Int) -> Goal? {
   require 0 <= ahead <= level

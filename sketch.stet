@@ -3,8 +3,15 @@
 
 import ./dates { Dates }
 import ./ladder { Ladder }
-import ./levels { Goal, count_toward, goal_after, is_level, reaches }
-import ./scale { Positive, Scale }
+import ./levels { Goal, Overflow, count_toward, goal_after, is_level, reaches }
+import ./scale { DifferentScales, Positive, Scale }
+
+// Merging would silently make the finer sketch as coarse as the other.
+pub data DifferentPrecisions {}
+
+pub DifferentPrecisions is Shown {
+  fn text(self) -> Text { "the sketches have different precisions" }
+}
 
 // Its level is below the exact one by less than one part in `precision`. It keeps at most
 // 64 * precision counters, however high the level is.
@@ -58,6 +65,28 @@ pub fn Sketch.add(edit self, score: Int, at: Moment) {
 
   @dates.record(@ladder.level, at)
   @seen = proof_only(@seen + [score])
+}
+
+// Adds all the scores that `other` has seen, with no further loss of precision. It can only
+// overflow if the two have seen more scores than an Int can count.
+pub fn Sketch.merge(edit self, other: Sketch)
+    fails DifferentScales | DifferentPrecisions | Overflow {
+  spec is_alike = old @scale == other.scale and old @precision == other.precision
+
+  claim if not is_alike { fails }
+  claim if is_alike and (old self).level() + other.level() <= Int.max_value() { succeeds }
+  claim if fails { identical(self, old self) }
+  claim if succeeds {
+    @seen == old @seen + other.seen and @level() >= max((old self).level(), other.level())
+  }
+
+  claim identical(@scale, old @scale) and @precision == old @precision
+
+  if @scale != other.scale { fail DifferentScales {} }
+  if @precision != other.precision { fail DifferentPrecisions {} }
+  @ladder.merge(other.ladder)
+  @dates.merge(other.dates, @ladder.level)
+  @seen = proof_only(@seen + other.seen)
 }
 
 pub fn Sketch.level(self) -> Int {

@@ -2,7 +2,7 @@
 
 import ./dates { Dates }
 import ./ladder { Ladder }
-import ./levels { Goal, count_toward, goal_after, is_goal, is_level, reaches }
+import ./levels { Goal, Overflow, count_toward, goal_after, is_goal, is_level, reaches }
 import ./plans { Plan, cheapest }
 import ./scale { DifferentScales, Positive, Scale }
 
@@ -11,12 +11,6 @@ pub data NegativeIncrement { amount: Int }
 
 pub NegativeIncrement is Shown {
   fn text(self) -> Text { "the increment {@amount} is negative" }
-}
-
-pub data Overflow {}
-
-pub Overflow is Shown {
-  fn text(self) -> Text { "a total would be too large for an Int" }
 }
 
 // Keeps a total for every key, since any of them may yet grow to matter.

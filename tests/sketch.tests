@@ -1,4 +1,4 @@
-import eddington { Scale, Sketch }
+import eddington { DifferentPrecisions, DifferentScales, Overflow, Scale, Sketch }
 import ./model { Dated, Rule, day }
 
 // These are coarse enough that a short stream loses something to rounding.
@@ -65,4 +65,34 @@ test "meeting a sketch's goal raises its level" (
   }
 
   expect sketch.level() == goal.level
+}
+
+test "merged sketches stay in the same bounds" (
+  rule: Rule,
+  precision: Precision,
+  parts: List<List<(Small, u8)>>,
+) {
+  var whole = Sketch.new(rule.scale(), precision), stream = List<Dated>()
+  for at, part in parts {
+    var sketch = sketch_of(rule, precision, with_days(part))
+    if at % 2 == 0 { swap(edit whole, edit sketch) }
+    whole.merge(sketch)
+    stream.extend(with_days(part))
+    expect_bounds(whole, rule, stream)
+  }
+}
+
+test "only sketches that are alike can be merged" {
+  var sketch = Sketch.new()
+  expect sketch.merge(Sketch.new(Scale.squares())) fails DifferentScales {}
+  expect sketch.merge(Sketch.new(precision: 10)) fails DifferentPrecisions {}
+}
+
+test "merges are quick at huge levels, and refuse to overflow" {
+  var sketch = Sketch.new(precision: Int.max_value())
+  sketch.add(Int.max_value(), day(0))
+  for _ in 0..62 { sketch.merge(sketch) }
+  expect sketch.level() == 1 << 62
+  expect sketch.merge(sketch) fails Overflow {}
+  expect sketch.level() == 1 << 62
 }
