@@ -46,3 +46,23 @@ pub spec fn is_goal(scale: Scale, scores: [Int], level: Int, next: Goal?) -> Boo
     every score: Int { not scale.meets(score, level + 1) }
   }
 }
+
+// Whether `larger` has every key of `smaller`, with a total that's at least as high.
+pub spec fn covers<K: Key>(larger: Map<K, Int>, smaller: Map<K, Int>) -> Bool {
+  every key, total in smaller { larger.get(key) is some(more) and more >= total }
+}
+
+pub proof fn higher_totals_reach_as_far<K: Key>(
+  scale: Scale,
+  larger: Map<K, Int>,
+  smaller: Map<K, Int>,
+  level: Int,
+) {
+  require covers(larger, smaller), reaches(scale, smaller.values(), level)
+
+  claim reaches(scale, larger.values(), level)
+
+  few = smaller.entry_list().filter(entry => scale.meets(entry.value, level))
+  many = larger.entry_list().filter(entry => scale.meets(entry.value, level))
+  pigeonhole(few, entry => entry.key, many.map(entry => entry.key))
+}

@@ -2,7 +2,9 @@
 
 import ./dates { Dates }
 import ./ladder { Ladder }
-import ./levels { Goal, Overflow, count_toward, goal_after, is_goal, is_level, reaches }
+import ./levels {
+  Goal, Overflow, count_toward, goal_after, higher_totals_reach_as_far, is_goal, is_level, reaches,
+}
 import ./plans { Plan, cheapest }
 import ./scale { DifferentScales, Positive, Scale }
 
@@ -67,6 +69,7 @@ pub fn Tallies.merge(edit self, other: Tallies<K>) fails DifferentScales | Overf
   }
 
   claim @level() >= (old self).level() and identical(@scale, old @scale)
+  claim if succeeds { @level() >= other.level() }
 
   if @scale != other.scale { fail DifferentScales {} }
 
@@ -74,6 +77,7 @@ pub fn Tallies.merge(edit self, other: Tallies<K>) fails DifferentScales | Overf
   if other.totals.any((key, amount) => @total(key).checked_add(amount) is none) { fail Overflow {} }
   for key, amount in other.totals { @credit(key, amount) }
   @dates.merge(other.dates, @ladder.level)
+  proof higher_totals_reach_as_far(@scale, @totals, other.totals, other.ladder.level)
 }
 
 fn Tallies.credit(edit self, key: K, amount: Int) fails Overflow {
