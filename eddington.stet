@@ -3,6 +3,7 @@
 
 pub module
 
+import ./keyed_sketch
 import ./levels
 import ./plans
 import ./scale
@@ -24,3 +25,4 @@ pub type Plan<K: Owned> = plans.Plan<K>
 pub type TopUp<K: Owned> = plans.TopUp<K>
 pub type Sketch = sketch.Sketch
 pub type DifferentPrecisions = sketch.DifferentPrecisions
+pub type KeyedSketch<K: Key + Copy + Owned> = keyed_sketch.KeyedSketch<K>

@@ -3,7 +3,8 @@
 import ./dates { Dates }
 import ./ladder { Ladder }
 import ./levels {
-  Goal, Overflow, count_toward, goal_after, higher_totals_reach_as_far, is_goal, is_level, reaches,
+  Goal, Overflow, count_toward, covers, goal_after, higher_totals_reach_as_far, is_goal, is_level,
+  reaches,
 }
 import ./plans { Plan, cheapest }
 import ./scale { DifferentScales, Positive, Scale }
@@ -118,3 +119,30 @@ pub fn Tallies.next(self) -> Goal? {
 // Returns the increments that reach the next level with the smallest sum, or none at the top of the
 // scale. It looks at every key.
 pub fn Tallies.cheapest_plan(self) -> Plan<K>? { cheapest(@totals, try @next()) }
+
+// Forgets the keys whose totals are at most `cutoff`, apart from those that hold up the level or
+// count toward the next. Only a KeyedSketch does this.
+internal fn Tallies.forget(edit self, cutoff: Int) {
+  claim covers(old @totals, @totals)
+  claim @level() == (old self).level() and identical(@scale, old @scale)
+
+  level = @ladder.level
+  var surplus = @totals.count((_, total) => @scale.rank(total) >= level) - level
+  for position in reverse 0..@totals.size {
+    invariant position <= @totals.size and covers(old @totals, @totals)
+    invariant every _, total in @totals { total >= 0 }
+    invariant surplus >= 0
+      and (level == 0 or count_toward(@scale, @totals.values(), level) == level + surplus)
+    invariant every higher: Positive {
+      if higher > level {
+        @ladder.at_least(higher) == count_toward(@scale, @totals.values(), higher)
+      }
+    }
+
+    total = @totals.value_at(position)
+    rank = @scale.rank(total)
+    if total > cutoff or rank > level or (rank == level and surplus == 0) { continue }
+    if rank == level { surplus -= 1 }
+    @totals.swap_remove(@totals.key_at(position))
+  }
+}
