@@ -4,7 +4,7 @@
 
 import sorted
 import ./levels { Goal, Overflow, covers, higher_totals_reach_as_far, reaches }
-import ./scale { Positive, Scale }
+import ./scale { DifferentScales, Positive, Scale }
 import ./tallies { NegativeIncrement, Tallies }
 
 spec data Increment<K: Key> { key: K, amount: Int }
@@ -48,6 +48,18 @@ pub fn KeyedSketch.add(edit self, key: K, amount: Int, at: Moment)
   @tallies.add(key, amount, at)
   trim(edit @tallies, @capacity)
   @seen = proof_only(@seen + [Increment { key, amount }])
+}
+
+// Adds the totals that `other` has kept. This sketch's capacity applies to the result.
+pub fn KeyedSketch.merge(edit self, other: KeyedSketch<K>) fails DifferentScales | Overflow {
+  claim if (old self).scale() != other.scale() { fails }
+  claim if fails { identical(self, old self) } else { @seen == old @seen + other.seen }
+  claim if succeeds { @level() >= max((old self).level(), other.level()) }
+  claim identical(@scale(), (old self).scale())
+
+  @tallies.merge(other.tallies)
+  trim(edit @tallies, @capacity)
+  @seen = proof_only(@seen + other.seen)
 }
 
 pub fn KeyedSketch.level(self) -> Int {

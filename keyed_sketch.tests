@@ -9,3 +9,10 @@ test "the keys that are kept stay within the limit, even when totals tie" {
     expect sketch.tallies.totals.size <= max(capacity, 2 * sketch.level())
   }
 }
+
+test "a merge leaves no more keys than the limit" {
+  var small = KeyedSketch<Int>.new(capacity: 10), large = KeyedSketch<Int>.new(capacity: 1000)
+  for key in 0..1000 { large.add(key, key % 4, Moment.epoch()) }
+  small.merge(large)
+  expect small.level() == 3 and small.tallies.totals.size <= 10
+}

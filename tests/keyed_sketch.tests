@@ -1,4 +1,4 @@
-import eddington { KeyedSketch, NegativeIncrement, Overflow }
+import eddington { DifferentScales, KeyedSketch, NegativeIncrement, Overflow, Scale }
 import ./model { Increment, Rule, day, totals_of }
 
 // The model has eight keys, so most of these have to forget some.
@@ -25,6 +25,8 @@ test "a keyed sketch refuses what an exact tally would" {
   sketch.add("full", Int.max_value(), day(1))
   expect sketch.add("full", 1, day(2)) fails Overflow {}
   expect sketch.add("full", -1, day(2)) fails NegativeIncrement { amount: -1 }
+  expect sketch.merge(sketch) fails Overflow {}
+  expect sketch.merge(KeyedSketch<Text>.new(Scale.squares())) fails DifferentScales {}
 }
 
 fn expect_bounds(sketch: KeyedSketch<Int>, rule: Rule, stream: [Increment]) {
@@ -54,4 +56,26 @@ test "a keyed sketch never overstates, and is exact while every key fits" (
   goal = sketch.next() else return
   for n in 0..goal.missing { sketch.add(100 + n, max(goal.threshold, 0), day(0)) }
   expect sketch.level() == goal.level
+}
+
+test "merged keyed sketches never overstate, and are exact while every key fits" (
+  rule: Rule,
+  capacity: Capacity,
+  parts: List<List<Increment>>,
+) {
+  var whole = KeyedSketch<Int>.new(rule.scale(), capacity), stream = List<Increment>()
+  for at, part in parts {
+    var sketch = KeyedSketch<Int>.new(rule.scale(), capacity)
+    for increment in part {
+      sketch.add(increment.key, increment.amount, day(increment.day))
+    }
+
+    if at % 2 == 0 { swap(edit whole, edit sketch) }
+    whole.merge(sketch)
+    stream.extend(part)
+    expect_bounds(whole, rule, stream)
+
+    totals = totals_of(stream).values()
+    if totals.size <= capacity { expect whole.level() == rule.level(totals) }
+  }
 }
