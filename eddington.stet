@@ -11,18 +11,26 @@ import ./scores
 import ./sketch
 import ./tallies
 
+// The thresholds of the levels.
 pub type Scale = scale.Scale
 pub type Positive = scale.Positive
-pub type FallingScale = scale.FallingScale
-pub type DifferentScales = scale.DifferentScales
 
-pub type Goal = levels.Goal
-pub type Overflow = levels.Overflow
+// The exact and approximate trackers of finished scores.
 pub type Scores = scores.Scores
+pub type Sketch = sketch.Sketch
+
+// The exact and approximate trackers of increments to keyed scores.
 pub type Tallies<K: Key + Copy + Owned> = tallies.Tallies<K>
-pub type NegativeIncrement = tallies.NegativeIncrement
+pub type KeyedSketch<K: Key + Copy + Owned> = keyed_sketch.KeyedSketch<K>
+
+// What the next level requires.
+pub type Goal = levels.Goal
 pub type Plan<K: Owned> = plans.Plan<K>
 pub type TopUp<K: Owned> = plans.TopUp<K>
-pub type Sketch = sketch.Sketch
+
+// Why a call was refused.
+pub type FallingScale = scale.FallingScale
+pub type DifferentScales = scale.DifferentScales
 pub type DifferentPrecisions = sketch.DifferentPrecisions
-pub type KeyedSketch<K: Key + Copy + Owned> = keyed_sketch.KeyedSketch<K>
+pub type NegativeIncrement = tallies.NegativeIncrement
+pub type Overflow = levels.Overflow

@@ -3,7 +3,7 @@
 // too high, and nor is the level.
 
 import sorted
-import ./levels { Goal, Overflow, covers, higher_totals_reach_as_far, reaches }
+import ./levels { Goal, Overflow, covers, higher_totals_reach_as_far, is_level, reaches }
 import ./scale { DifferentScales, Positive, Scale }
 import ./tallies { NegativeIncrement, Tallies }
 
@@ -52,7 +52,9 @@ pub fn KeyedSketch.add(edit self, key: K, amount: Int, at: Moment)
 
 // Adds the totals that `other` has kept. This sketch's capacity applies to the result.
 pub fn KeyedSketch.merge(edit self, other: KeyedSketch<K>) fails DifferentScales | Overflow {
-  claim if (old self).scale() != other.scale() { fails }
+  spec fits = every key: K { true_total(old @seen + other.seen, key) <= Int.max_value() }
+
+  claim if (old self).scale() != other.scale() { fails } else if fits { succeeds }
   claim if fails { identical(self, old self) } else { @seen == old @seen + other.seen }
   claim if succeeds { @level() >= max((old self).level(), other.level()) }
   claim identical(@scale(), (old self).scale())
@@ -63,7 +65,8 @@ pub fn KeyedSketch.merge(edit self, other: KeyedSketch<K>) fails DifferentScales
 }
 
 pub fn KeyedSketch.level(self) -> Int {
-  // The true totals reach this level too.
+  // It's the exact level of the totals that were kept, and the true totals reach it too.
+  claim is_level(@scale(), @tallies.totals.values(), result)
   claim every totals: Map<K, Int> {
     if are_true_totals(@seen, totals) { reaches(@scale(), totals.values(), result) }
   }

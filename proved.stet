@@ -1,7 +1,9 @@
 // Laws that no single method can state. This file is only here for its proofs.
 
+import ./keyed_sketch { KeyedSketch }
 import ./levels { count_toward, is_level }
 import ./scale { Positive, Scale }
+import ./tallies { Tallies }
 
 // The trackers' claims define a level by counting. This says that a full sort gives the same one:
 // with the best score first, the level is the last place whose score meets that place's threshold.
@@ -38,4 +40,19 @@ proof fn place_meets_if_enough_do(scale: Scale, sorted: [Int], place: Int) {
   } else {
     prove count_toward(scale, sorted[place - 1..], place) == 0
   }
+}
+
+// Generic code is proved for the types that it's used with, so this uses it with Int and Text keys.
+pub fn use_common_keys(scale: Scale, number: Int, name: Text, amount: Int, at: Moment) {
+  use_key<Int>(scale, number, amount, at)
+  use_key<Text>(scale, name, amount, at)
+}
+
+fn use_key<K: Key + Copy + Owned>(scale: Scale, key: K, amount: Int, at: Moment) {
+  var tallies = Tallies<K>.new(scale), sketch = KeyedSketch<K>.new(scale)
+  tallies.add(key, amount, at)
+  tallies.merge(tallies)
+  sketch.add(key, amount, at)
+  sketch.merge(sketch)
+  _ = (tallies.level(), tallies.next(), sketch.level())
 }

@@ -76,13 +76,36 @@ pub fn Tallies.merge(edit self, other: Tallies<K>) fails DifferentScales | Overf
 
   // Every sum is checked first, so that a refused merge changes nothing.
   if other.totals.any((key, amount) => @total(key).checked_add(amount) is none) { fail Overflow {} }
-  for key, amount in other.totals { @credit(key, amount) }
+  for key, amount in other.totals {
+    invariant @ladder.level >= old @ladder.level and identical(@scale, old @scale)
+    invariant every some_key: K {
+      @totals.get(some_key)
+        == if other.totals.has(some_key) and not _rest.has(some_key) {
+          some((old self).total(some_key) + other.total(some_key))
+        } else {
+          (old @totals).get(some_key)
+        }
+    }
+
+    @credit(key, amount)
+  }
+
   @dates.merge(other.dates, @ladder.level)
   proof higher_totals_reach_as_far(@scale, @totals, other.totals, other.ladder.level)
 }
 
 fn Tallies.credit(edit self, key: K, amount: Int) fails Overflow {
   require amount >= 0
+
+  spec sum = (old self).total(key) + amount
+
+  claim fails == (sum > Int.max_value())
+  claim if fails { identical(self, old self) } else { @totals.get(key) == sum }
+  claim every other: K {
+    other == key or @totals.get(other) == (old @totals).get(other)
+  }
+
+  claim @ladder.level >= old @ladder.level and identical(@scale, old @scale)
 
   if edit @totals.get(key) is some(total) {
     before = total
