@@ -114,6 +114,7 @@ fn highest_level(counts: Map<Int, Int>, start: Int, items: Int) -> Int {
 
   var low = start, high = max(start, items)
   while low < high {
+    // The level `low` has been reached, and the one after `high` hasn't.
     invariant low == start or (low > start and sum_from(counts, low) >= low)
     invariant low <= high and sum_from(counts, high + 1) <= high
 

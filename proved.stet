@@ -34,12 +34,6 @@ proof fn place_meets_if_enough_do(scale: Scale, sorted: [Int], place: Int) {
   }
 
   claim scale.meets(sorted[place - 1], place) == (count_toward(scale, sorted, place) >= place)
-
-  if scale.meets(sorted[place - 1], place) {
-    prove count_toward(scale, sorted[..place], place) == place
-  } else {
-    prove count_toward(scale, sorted[place - 1..], place) == 0
-  }
 }
 
 // Generic code is proved for the types that it's used with, so this uses it with Int and Text keys.

@@ -136,8 +136,6 @@ fn Pool.merge(edit self, other: Pool) {
   }
 
   for done, kept in other.above.unordered() {
-    invariant @above.size <= @level and @level >= start
-    invariant @level == start or (old self).at_least(@level) + other.at_least(@level) >= @level
     invariant every higher: Positive {
       if higher > @level {
         @at_least(higher)
@@ -146,7 +144,6 @@ fn Pool.merge(edit self, other: Pool) {
     }
 
     @offer(kept)
-    prove count_from(other.above.items()[..done + 1], @level) <= other.at_least(@level)
   }
 }
 

@@ -123,7 +123,6 @@ pub fn Tallies.total(self, key: K) -> Int { @totals.get(key) else 0 }
 pub fn Tallies.level(self) -> Int {
   claim is_level(@scale, @totals.values(), result)
 
-  proof @ladder.ahead_is_the_most()
   @ladder.level
 }
 
@@ -135,7 +134,6 @@ pub fn Tallies.reached_at(self) -> Moment? { @dates.reached_at }
 pub fn Tallies.next(self) -> Goal? {
   claim is_goal(@scale, @totals.values(), @level(), result)
 
-  proof @ladder.ahead_is_the_most()
   goal_after(@scale, @ladder.level, @ladder.ahead)
 }
 
