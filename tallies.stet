@@ -118,7 +118,11 @@ fn Tallies.credit(edit self, key: K, amount: Int) fails Overflow {
 }
 
 // Returns a key's total, which is 0 if it has never been added.
-pub fn Tallies.total(self, key: K) -> Int { @totals.get(key) else 0 }
+pub fn Tallies.total(self, key: K) -> Int {
+  claim result == if @totals.has(key) { @totals[key] } else { 0 }
+
+  @totals.get(key) else 0
+}
 
 pub fn Tallies.level(self) -> Int {
   claim is_level(@scale, @totals.values(), result)
