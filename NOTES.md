@@ -13,3 +13,15 @@
 5. Doing what the next level asks for gets me there, and with an exact form nothing less would.
 6. I'm never told that I reached a level before I really had.
 7. A call that's refused changes nothing.
+
+## Other rules
+- A score that equals a threshold meets it.
+- A finished score may be negative, and so may a listed threshold. A linear scale's first threshold and step are at least 1, and anything less is the caller's bug, which panics. The same goes for a precision or a capacity.
+- An endless scale stops at the last threshold that fits an Int.
+- Adding 0 to a new key creates it. A key that has never been added counts toward nothing, even if a threshold is 0 or less.
+- Merging doesn't look for duplicates, so whatever both sides have seen counts twice.
+- A merge needs scales of the same kind with the same numbers. `standard()` is `linear(1, 1)`, and a tabulated scale is a listed one.
+- Keyed sketches of different capacities can be merged, and the result has the capacity of the one that's merged into.
+- The date of `Scores` moves earlier if older scores arrive that would have reached the level sooner.
+- The other trackers date a new level by the latest time that they've seen, so one time that's far in the future dates every later level. After a merge, a level that one side had keeps that side's date, or the earlier one if both had it.
+- A plan lists its smallest top-ups first. Of keys that tie, it picks the one that was added first.

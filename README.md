@@ -1,2 +1,82 @@
 # eddington
-Tracks the largest number n for which n items each reached at least n.
+A Stet package that tracks the largest number n for which n items each reached at least n: a cyclist's Eddington number, or a scholar's h-index. It gives the level, when it was reached and what the next one requires, on any rising scale, and trackers can be merged.
+
+Add it to your project with `stet add PATH_TO_THIS_FOLDER local/eddington`, and then:
+
+```stet
+import local/eddington { Scale, Scores, Tallies }
+
+fn main() {
+  now = Clock.now()
+
+  // Finished scores: the miles of each day's ride.
+  var rides = Scores.new()
+  for miles in [3, 0, 6, 1, 5] { rides.add(miles, now) }
+  Console.print("level {rides.level()}")  // level 3
+  if rides.next() is some(goal) {
+    Console.print("{goal.missing} more rides of {goal.threshold} miles")  // 2 more rides of 4 miles
+  }
+
+  // Increments: the citations of each paper. Here level n takes n papers with 10n citations.
+  var papers = Tallies<Text>.new(Scale.linear(10, 10))
+  papers.add("Moths", 41, now)
+  papers.add("Owls", 12, now)
+  papers.add("Owls", 5, now)
+  plan = papers.cheapest_plan() else return
+  for top_up in plan.top_ups { Console.print("{top_up.key} needs {top_up.amount}") }  // Owls needs 3
+}
+```
+
+demo/main.stet is a longer example, with dates, a merge and a sketch.
+
+## Trackers
+| Tracker | Takes | Its level is | It keeps |
+|-|-|-|-|
+| `Scores.new(scale)` | `add(score, at)` | exact | at most 2 × level entries |
+| `Tallies<K>.new(scale)` | `add(key, amount, at)` | exact | a total for each key |
+| `Sketch.new(scale, precision = 100)` | `add(score, at)` | low by less than 1 part in `precision` | at most 64 × `precision` counters |
+| `KeyedSketch<K>.new(scale, capacity = 10_000)` | `add(key, amount, at)` | exact while all keys fit, and then perhaps low | at most `capacity` keys, or 2 × level if that's more |
+
+Scores and amounts are Ints, and `at` is a Moment. For fractions, count in a smaller unit: with hundredths of a mile, use `Scale.linear(100, 100)`.
+
+A `KeyedSketch` forgets its lowest totals, and has no bound on how low it may be. It does well when some keys are much busier than the rest, and badly when all are alike. Give it a capacity many times the level that you expect.
+
+| Every tracker has | What it does |
+|-|-|
+| `level()` | Returns the level. |
+| `next()` | Returns a `Goal`: for `level`, `missing` more items have to reach `threshold`. It's none at the top of the scale. A sketch's goal is what it needs to show that level. |
+| `reached_at()` | Returns when the level was reached, or none at level 0. `Scores` gives the true time, in whatever order the scores came. `Tallies` does if they came in order and without merges. Otherwise it's a time by which the level had certainly been reached. |
+| `merge(other)` | Adds all that another tracker of the same type has seen. The totals of a key that both have are added up. |
+
+`Tallies` also has `total(key)`, the Map `totals`, and `cheapest_plan()`. A `Plan` has the `top_ups` for keys that exist, how many `new_keys` are needed too, and the `cost` of it all.
+
+An `add` takes constant or logarithmic time, amortized. `Scores.reached_at` takes time in proportion to the level, and `cheapest_plan` to the number of keys.
+
+A call that's refused changes nothing. `merge` fails with `DifferentScales` or `DifferentPrecisions`, a keyed `add` with `NegativeIncrement`, and either with `Overflow` if a total or a count would outgrow an Int.
+
+## Scales
+Level n takes n items that each reached the threshold of level n.
+
+| Scale | Thresholds |
+|-|-|
+| `Scale.standard()`, the default | 1, 2, 3, … |
+| `Scale.linear(50, 10)` | 50, 60, 70, … |
+| `Scale.squares()` | 1, 4, 9, … |
+| `Scale.listed([5, 10, 10, 42])` | Those four, so level 4 is the top |
+| `Scale.tabulated(1000, n => n * n * n)` | Your formula's, up to level 1000 |
+
+The last two fail with `FallingScale` if a threshold is below the one before it. `threshold(level)` reads a scale, and `rank(score)` gives the highest level that a score counts toward.
+
+## What's proved
+- The level of `Scores` and `Tallies` is the one that a full sort of all the scores or totals gives, also after merges.
+- `Tallies` adds each increment to its own key's total, and to no other.
+- No tracker's level falls. After a merge it's at least as high as each side's.
+- `Scores` never discards a score that counts toward a higher level.
+- The goal of `Scores` and `Tallies` says exactly how many items are missing, and is none only if no score could count toward the next level.
+- Neither sketch ever overstates the level, and `Sketch` is low by less than 1 part in `precision`, also after merges.
+- A refused call changes nothing, and the exact trackers refuse only for the reasons above.
+
+The proofs cover calls that return, and keys of Int and Text. Some indexes, sums and internal conditions are checked at run time.
+
+## What's only tested
+The dates, the cheapest plan, the sketches' goals, the limits on memory, `Scale.tabulated`, and that a `KeyedSketch` is exact while its keys fit. Most are compared with a slow model that keeps and sorts everything. test/large.stet runs streams of two million scores through each tracker, and prints the times.
