@@ -16,3 +16,38 @@ test "a merge leaves no more keys than the limit" {
   small.merge(large)
   expect small.level() == 3 and small.tallies.totals.size <= 10
 }
+
+// Each key has a total of 1, so the level is too low to raise the limit.
+fn sketch_with(capacity: Positive, first_key: Int, keys: Int) -> KeyedSketch<Int> {
+  var sketch = KeyedSketch<Int>.new(capacity: capacity)
+  for n in 0..keys { sketch.add(first_key + n, 1, Moment.epoch()) }
+  sketch
+}
+
+test "a merge has the capacity of the sketch that's merged into" {
+  var large = sketch_with(10, 0, 8), small = sketch_with(2, 100, 2)
+  small.merge(large)
+  expect small.capacity == 2 and small.tallies.totals.size <= 2
+
+  large.merge(sketch_with(2, 100, 2))
+  expect large.capacity == 10 and large.tallies.totals.size == 10
+  large.merge(sketch_with(2, 200, 1))
+  expect large.tallies.totals.size <= 5
+}
+
+test "keys are kept up to twice the level, if that's more than the capacity" {
+  var sketch = KeyedSketch<Int>.new(capacity: 1)
+  for key in 0..6 {
+    sketch.add(key, if key < 3 { 9 } else { 1 }, Moment.epoch())
+  }
+
+  expect sketch.level() == 3 and sketch.tallies.totals.size == 6
+  sketch.add(6, 1, Moment.epoch())
+  expect sketch.tallies.totals.keys().sorted() == [0, 1, 2]
+}
+
+test "the keys that are forgotten are those with the lowest totals" {
+  var sketch = KeyedSketch<Int>.new(Scale.linear(100, 1), 8)
+  for key in [4, 9, 1, 7, 3, 8, 2, 6, 5] { sketch.add(key, key, Moment.epoch()) }
+  expect sketch.tallies.totals.keys().sorted() == [6, 7, 8, 9]
+}

@@ -9,7 +9,7 @@ pub type Ladder {
   // How many items count toward the next level.
   pub readonly ahead: Int,
   // How many of those have each rank.
-  counts: Map<Int, Int>,
+  pub readonly counts: Map<Int, Int>,
 }
   claim 0 <= @ahead <= @level and @ahead == @counts.values().sum()
   claim every rank, count in @counts { rank > @level and count > 0 }

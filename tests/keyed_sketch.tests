@@ -79,3 +79,32 @@ test "merged keyed sketches never overstate, and are exact while every key fits"
     if totals.size <= capacity { expect whole.level() == rule.level(totals) }
   }
 }
+
+test "a merge into a sketch with room is exact, however small the other's capacity" (
+  rule: Rule,
+  capacity: Capacity,
+  ours: List<Increment>,
+  stream: List<Increment>,
+) {
+  theirs = stream.filter(increment => increment.key < capacity)
+  var roomy = KeyedSketch<Int>.new(rule.scale(), 8)
+  var other = KeyedSketch<Int>.new(rule.scale(), capacity)
+  for increment in ours {
+    roomy.add(increment.key, increment.amount, day(increment.day))
+  }
+
+  for increment in theirs {
+    other.add(increment.key, increment.amount, day(increment.day))
+  }
+
+  roomy.merge(other)
+
+  // A key that was forgotten would show once it grows.
+  var totals = totals_of(ours + theirs)
+  for key, _ in copy totals {
+    roomy.add(key, 1, day(0))
+    totals.increment(key)
+    expect roomy.level() == rule.level(totals.values())
+    expect roomy.next() == rule.goal(totals.values())
+  }
+}
