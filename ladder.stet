@@ -62,6 +62,7 @@ pub fn Ladder.merge(edit self, other: Ladder) fails Overflow {
 
   claim fails == (old @ahead + other.ahead > Int.max_value())
   claim if fails { identical(self, old self) } else { @level >= start }
+  claim if other.level == 0 { @level == old @level }
   claim if succeeds and @level > start {
     (old self).at_least(@level) + other.at_least(@level) >= @level
   }

@@ -1,5 +1,6 @@
 // What a level is, and what the next one requires. Every tracker shares these.
 
+import ./dates { is_latest }
 import ./scale { Positive, Scale }
 
 // To reach `level`, `missing` more items each have to reach `threshold`.
@@ -44,6 +45,32 @@ pub spec fn is_goal(scale: Scale, scores: [Int], level: Int, next: Goal?) -> Boo
       and goal.missing == goal.level - count_toward(scale, scores, goal.level)
   } else {
     every score: Int { not scale.meets(score, level + 1) }
+  }
+}
+
+// A finished score, in the history that only proofs have.
+pub spec data Finished { score: Int, at: Moment }
+
+pub spec fn scores_of(history: [Finished]) -> [Int] { history.map(finished => finished.score) }
+
+pub spec fn times_of(history: [Finished]) -> [Moment] { history.map(finished => finished.at) }
+
+// How many of the scores that were finished by a date count toward a level.
+pub spec fn count_by(scale: Scale, history: [Finished], level: Int, date: Moment) -> Int {
+  history.count(finished => finished.at <= date and scale.meets(finished.score, level))
+}
+
+// A level that has been reached at all had been reached by the latest time.
+pub proof fn reached_by_the_latest(scale: Scale, history: [Finished], level: Int, date: Moment?) {
+  require reaches(scale, scores_of(history), level)
+
+  claim if is_latest(times_of(history), date) and date is some(latest) {
+    count_by(scale, history, level, latest) >= level
+  }
+
+  if is_latest(times_of(history), date) and date is some(latest) {
+    prove every finished in history { finished.at <= latest }
+    prove count_by(scale, history, level, latest) == count_toward(scale, scores_of(history), level)
   }
 }
 

@@ -1,9 +1,12 @@
 // An approximate level of finished scores, in little memory. Each score's rank is rounded down, so
 // that many scores share one counter. Rounding down is why it never overstates the level.
 
-import ./dates { Dates }
+import ./dates { Dates, is_dated_by_add, is_dated_by_merge }
 import ./ladder { Ladder }
-import ./levels { Goal, Overflow, count_toward, goal_after, is_level, reaches }
+import ./levels {
+  Finished, Goal, Overflow, count_by, count_toward, goal_after, is_level, reached_by_the_latest,
+  reaches, scores_of, times_of,
+}
 import ./scale { DifferentScales, Positive, Scale }
 
 // Merging would silently make the finer sketch as coarse as the other.
@@ -22,6 +25,8 @@ pub type Sketch {
   dates: Dates,
   // Every score that was ever added. Only proofs have this list.
   pub readonly seen: ProofOnly<List<Int>>,
+  // The same scores, with their times.
+  history: ProofOnly<List<Finished>>,
 }
   claim reaches(@scale, @seen, @ladder.level)
 
@@ -41,6 +46,12 @@ pub type Sketch {
     }
   }
 
+  claim @seen == scores_of(@history) and @dates.times == times_of(@history)
+  claim @dates.level == @ladder.level
+  claim if @dates.reached_at is some(date) {
+    count_by(@scale, @history, @ladder.level, date) >= @ladder.level
+  }
+
 spec fn rounds_to_at_least(rank: Int, lowest: Int, precision: Int) -> Bool {
   (rank - (lowest - 1)) * precision >= rank
 }
@@ -48,14 +59,22 @@ spec fn rounds_to_at_least(rank: Int, lowest: Int, precision: Int) -> Bool {
 pub fn Sketch.new(scale: Scale = Scale.standard(), precision: Positive = 100) -> Sketch {
   claim result.seen.is_empty() and identical(result.scale, scale) and result.precision == precision
 
-  Sketch { scale, precision, ladder: Ladder.new(), dates: Dates.new(), seen: proof_only([]) }
+  Sketch {
+    scale,
+    precision,
+    ladder: Ladder.new(),
+    dates: Dates.new(),
+    seen: proof_only([]),
+    history: proof_only([]),
+  }
 }
 
 // Adds a score that was finished at the time `at`.
 pub fn Sketch.add(edit self, score: Int, at: Moment) {
-  claim @seen == old @seen + [score]
+  claim @seen == old @seen + [score] and @history == old @history + [Finished { score, at }]
   claim identical(@scale, old @scale) and @precision == old @precision
   claim @level() >= (old self).level()
+  claim is_dated_by_add(old @dates, @dates)
 
   rank = @scale.rank(score)
   if rank > @ladder.level {
@@ -65,6 +84,8 @@ pub fn Sketch.add(edit self, score: Int, at: Moment) {
 
   @dates.record(@ladder.level, at)
   @seen = proof_only(@seen + [score])
+  @history = proof_only(@history + [Finished { score, at }])
+  proof reached_by_the_latest(@scale, @history, @ladder.level, @dates.reached_at)
 }
 
 // Adds all the scores that `other` has seen, with no further loss of precision. It can only
@@ -80,6 +101,10 @@ pub fn Sketch.merge(edit self, other: Sketch)
     @seen == old @seen + other.seen and @level() >= max((old self).level(), other.level())
   }
 
+  claim if succeeds {
+    @history == old @history + other.history and is_dated_by_merge(old @dates, other.dates, @dates)
+  }
+
   claim identical(@scale, old @scale) and @precision == old @precision
 
   if @scale != other.scale { fail DifferentScales {} }
@@ -87,6 +112,8 @@ pub fn Sketch.merge(edit self, other: Sketch)
   @ladder.merge(other.ladder)
   @dates.merge(other.dates, @ladder.level)
   @seen = proof_only(@seen + other.seen)
+  @history = proof_only(@history + other.history)
+  proof reached_by_the_latest(@scale, @history, @ladder.level, @dates.reached_at)
 }
 
 pub fn Sketch.level(self) -> Int {
@@ -100,7 +127,17 @@ pub fn Sketch.level(self) -> Int {
 }
 
 // Returns a time by which the level had certainly been reached, or none at level 0.
-pub fn Sketch.reached_at(self) -> Moment? { @dates.reached_at }
+pub fn Sketch.reached_at(self) -> Moment? {
+  claim result == @dates.reached_at and (result is none) == (@level() == 0)
+
+  // It's the time of one of the scores, and those up to that time do reach the level.
+  claim if result is some(date) {
+    (any finished in @history { finished.at == date })
+      and count_by(@scale, @history, @level(), date) >= @level()
+  }
+
+  @dates.reached_at
+}
 
 // Returns what the sketch needs to show the next level, or none at the top of the scale. The exact
 // level may need less.
