@@ -3,32 +3,25 @@
 // too high, and nor is the level.
 
 import sorted
-import ./levels { Goal, Overflow, covers, higher_totals_reach_as_far, is_level, reaches }
+import ./dates { is_dated_by_add, is_dated_by_merge }
+import ./increments {
+  Increment, is_reached_by, true_total, true_totals_reach_as_far, truly_reaches,
+}
+import ./levels { Goal, Overflow, covers, is_level }
 import ./scale { DifferentScales, Positive, Scale }
 import ./tallies { NegativeIncrement, Tallies }
 
-spec data Increment<K: Key> { key: K, amount: Int }
-
 // Keeps at most `capacity` keys, or twice its level if that's more. It's exact until it has seen
 // more keys than that.
-pub type KeyedSketch<K: Key + Copy + Owned> {
-  pub readonly capacity: Positive,
-  tallies: Tallies<K>,
-  // Every increment that was ever added. Only proofs have this list.
-  seen: ProofOnly<List<Increment<K>>>,
-}
-  claim every increment in @seen { increment.amount >= 0 }
-  claim every key, total in @tallies.totals {
-    was_added(@seen, key) and total <= true_total(@seen, key)
-  }
+pub type KeyedSketch<K: Key + Copy + Owned> { pub readonly capacity: Positive, tallies: Tallies<K> }
 
 pub fn KeyedSketch.new(
   scale: Scale = Scale.standard(),
   capacity: Positive = 10_000,
 ) -> KeyedSketch<K> {
-  claim result.seen.is_empty() and identical(result.scale(), scale)
+  claim result.tallies.history.is_empty() and identical(result.scale(), scale)
 
-  KeyedSketch { capacity, tallies: Tallies<K>.new(scale), seen: proof_only([]) }
+  KeyedSketch { capacity, tallies: Tallies<K>.new(scale) }
 }
 
 pub fn KeyedSketch.scale(self) -> Scale { @tallies.scale }
@@ -36,52 +29,63 @@ pub fn KeyedSketch.scale(self) -> Scale { @tallies.scale }
 // Adds to a key's total, at the time `at`.
 pub fn KeyedSketch.add(edit self, key: K, amount: Int, at: Moment)
     fails NegativeIncrement | Overflow {
-  claim if amount >= 0 and true_total(old @seen, key) + amount <= Int.max_value() { succeeds }
+  claim if amount >= 0 and true_total(old @tallies.history, key) + amount <= Int.max_value() {
+    succeeds
+  }
+
   claim if fails {
     identical(self, old self)
   } else {
-    @seen == old @seen + [Increment { key, amount }]
+    @tallies.history == old @tallies.history + [Increment { key, amount, at }]
+      and is_dated_by_add(old @tallies.dates, @tallies.dates)
   }
 
   claim @level() >= (old self).level() and identical(@scale(), (old self).scale())
 
   @tallies.add(key, amount, at)
   trim(edit @tallies, @capacity)
-  @seen = proof_only(@seen + [Increment { key, amount }])
 }
 
 // Adds the totals that `other` has kept. This sketch's capacity applies to the result.
 pub fn KeyedSketch.merge(edit self, other: KeyedSketch<K>) fails DifferentScales | Overflow {
-  spec fits = every key: K { true_total(old @seen + other.seen, key) <= Int.max_value() }
+  spec fits = every key: K {
+    true_total(old @tallies.history + other.tallies.history, key) <= Int.max_value()
+  }
 
   claim if (old self).scale() != other.scale() { fails } else if fits { succeeds }
-  claim if fails { identical(self, old self) } else { @seen == old @seen + other.seen }
+  claim if fails {
+    identical(self, old self)
+  } else {
+    @tallies.history == old @tallies.history + other.tallies.history
+      and is_dated_by_merge(old @tallies.dates, other.tallies.dates, @tallies.dates)
+  }
+
   claim if succeeds { @level() >= max((old self).level(), other.level()) }
   claim identical(@scale(), (old self).scale())
 
   @tallies.merge(other.tallies)
   trim(edit @tallies, @capacity)
-  @seen = proof_only(@seen + other.seen)
 }
 
 pub fn KeyedSketch.level(self) -> Int {
   // It's the exact level of the totals that were kept, and the true totals reach it too.
   claim is_level(@scale(), @tallies.totals.values(), result)
-  claim every totals: Map<K, Int> {
-    if are_true_totals(@seen, totals) { reaches(@scale(), totals.values(), result) }
-  }
+  claim truly_reaches(@scale(), @tallies.history, result)
 
-  prove every totals: Map<K, Int> {
-    if are_true_totals(@seen, totals) { reaches(@scale(), totals.values(), @tallies.level()) }
-  } by {
-    higher_totals_reach_as_far(@scale(), totals, @tallies.totals, @tallies.level())
-  }
-
+  proof true_totals_reach_as_far(@scale(), @tallies.history, @tallies.totals, @tallies.level())
   @tallies.level()
 }
 
 // Returns a time by which the level had certainly been reached, or none at level 0.
-pub fn KeyedSketch.reached_at(self) -> Moment? { @tallies.reached_at() }
+pub fn KeyedSketch.reached_at(self) -> Moment? {
+  claim result == @tallies.dates.reached_at and (result is none) == (@level() == 0)
+  claim is_reached_by(@scale(), @tallies.history, @level(), result)
+  claim if result is some(date) {
+    any increment in @tallies.history { increment.at == date }
+  }
+
+  @tallies.reached_at()
+}
 
 // Returns what the sketch needs to show the next level, or none at the top of the scale. The exact
 // level may need less.
@@ -91,23 +95,11 @@ pub fn KeyedSketch.next(self) -> Goal? { @tallies.next() }
 fn trim<K: Key + Copy + Owned>(edit tallies: Tallies<K>, capacity: Positive) {
   claim covers(old tallies.totals, tallies.totals)
   claim tallies.level() == (old tallies).level() and identical(tallies.scale, old tallies.scale)
+  claim identical(tallies.dates, old tallies.dates) and tallies.history == old tallies.history
 
   limit = max(capacity, 2 * tallies.level())
   if tallies.totals.size <= limit { return }
   var totals = tallies.totals.values()
   sorted.select_nth(edit totals, limit / 2, (a, b) => a > b)
   tallies.forget(totals[limit / 2])
-}
-
-spec fn was_added<K: Key>(seen: [Increment<K>], key: K) -> Bool {
-  any increment in seen { increment.key == key }
-}
-
-spec fn true_total<K: Key>(seen: [Increment<K>], key: K) -> Int {
-  seen.sum(increment => if increment.key == key { increment.amount } else { 0 })
-}
-
-// Whether these are the totals that an exact tally of the increments would have.
-spec fn are_true_totals<K: Key>(seen: [Increment<K>], totals: Map<K, Int>) -> Bool {
-  every increment in seen { totals.get(increment.key) == true_total(seen, increment.key) }
 }

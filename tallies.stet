@@ -1,6 +1,9 @@
 // The exact level of scores that grow by increments, such as the citations of each paper.
 
-import ./dates { Dates }
+import ./dates { Dates, is_dated_by_add, is_dated_by_merge }
+import ./increments {
+  Increment, is_reached_by, is_within, reached_by_the_latest, stays_reached, times_of,
+}
 import ./ladder { Ladder }
 import ./levels {
   Goal, Overflow, count_toward, covers, goal_after, higher_totals_reach_as_far, is_goal, is_level,
@@ -22,20 +25,36 @@ pub type Tallies<K: Key + Copy + Owned> {
   // The keys are in the order in which they were first added.
   pub readonly totals: Map<K, Int>,
   ladder: Ladder,
-  dates: Dates,
+  internal readonly dates: Dates,
+  // Every increment that was ever accepted. Only proofs have this list.
+  internal readonly history: ProofOnly<List<Increment<K>>>,
 }
-  claim every _, total in @totals { total >= 0 }
-  claim reaches(@scale, @totals.values(), @ladder.level)
-  claim every higher: Positive {
-    if higher > @ladder.level {
-      @ladder.at_least(higher) == count_toward(@scale, @totals.values(), higher)
+  claim is_counted(@scale, @totals, @ladder)
+  claim (every increment in @history { increment.amount >= 0 }) and is_within(@totals, @history)
+  claim @dates.level == @ladder.level and @dates.times == times_of(@history)
+  claim is_reached_by(@scale, @history, @ladder.level, @dates.reached_at)
+
+// Whether the totals reach the ladder's level, and it counts each one that's above that.
+spec fn is_counted<K: Key>(scale: Scale, totals: Map<K, Int>, ladder: Ladder) -> Bool {
+  (every _, total in totals { total >= 0 })
+    and reaches(scale, totals.values(), ladder.level)
+    and every higher: Positive {
+      if higher > ladder.level {
+        ladder.at_least(higher) == count_toward(scale, totals.values(), higher)
+      }
     }
-  }
+}
 
 pub fn Tallies.new(scale: Scale = Scale.standard()) -> Tallies<K> {
-  claim result.totals.is_empty() and identical(result.scale, scale)
+  claim result.totals.is_empty() and result.history.is_empty() and identical(result.scale, scale)
 
-  Tallies { scale, totals: Map(), ladder: Ladder.new(), dates: Dates.new() }
+  Tallies {
+    scale,
+    totals: Map(),
+    ladder: Ladder.new(),
+    dates: Dates.new(),
+    history: proof_only([]),
+  }
 }
 
 // Adds to a key's total, at the time `at`. A new key starts at 0.
@@ -49,10 +68,23 @@ pub fn Tallies.add(edit self, key: K, amount: Int, at: Moment) fails NegativeInc
   }
 
   claim @level() >= (old self).level() and identical(@scale, old @scale)
+  claim if succeeds {
+    @history == old @history + [Increment { key, amount, at }]
+      and is_dated_by_add(old @dates, @dates)
+  }
 
   if amount < 0 { fail NegativeIncrement { amount } }
-  @credit(key, amount)
+  credit(@scale, edit @totals, edit @ladder, key, amount)
+  proof stays_reached(
+    @scale,
+    @history,
+    [Increment { key, amount, at }],
+    @dates.level,
+    @dates.reached_at,
+  )
   @dates.record(@ladder.level, at)
+  @history = proof_only(@history + [Increment { key, amount, at }])
+  proof reached_by_the_latest(@scale, @history, @totals, @ladder.level, @dates.reached_at)
 }
 
 // Adds each of `other`'s totals to the same key's total here. It takes time in proportion to the
@@ -71,13 +103,17 @@ pub fn Tallies.merge(edit self, other: Tallies<K>) fails DifferentScales | Overf
 
   claim @level() >= (old self).level() and identical(@scale, old @scale)
   claim if succeeds { @level() >= other.level() }
+  claim if succeeds {
+    @history == old @history + other.history and is_dated_by_merge(old @dates, other.dates, @dates)
+  }
 
   if @scale != other.scale { fail DifferentScales {} }
 
   // Every sum is checked first, so that a refused merge changes nothing.
   if other.totals.any((key, amount) => @total(key).checked_add(amount) is none) { fail Overflow {} }
   for key, amount in other.totals {
-    invariant @ladder.level >= old @ladder.level and identical(@scale, old @scale)
+    invariant is_counted(@scale, @totals, @ladder) and @ladder.level >= old @ladder.level
+    invariant if other.totals.is_empty() { @ladder.level == old @ladder.level }
     invariant every some_key: K {
       @totals.get(some_key)
         == if other.totals.has(some_key) and not _rest.has(some_key) {
@@ -87,33 +123,56 @@ pub fn Tallies.merge(edit self, other: Tallies<K>) fails DifferentScales | Overf
         }
     }
 
-    @credit(key, amount)
+    credit(@scale, edit @totals, edit @ladder, key, amount)
+  }
+
+  proof higher_totals_reach_as_far(@scale, @totals, other.totals, other.ladder.level)
+  spec history = @history + other.history
+  prove is_reached_by(@scale, history, @dates.level, @dates.reached_at) by {
+    stays_reached(@scale, @history, other.history, @dates.level, @dates.reached_at)
+  }
+
+  prove is_reached_by(@scale, history, other.dates.level, other.dates.reached_at) by {
+    stays_reached(other.scale, other.history, @history, other.dates.level, other.dates.reached_at)
   }
 
   @dates.merge(other.dates, @ladder.level)
-  proof higher_totals_reach_as_far(@scale, @totals, other.totals, other.ladder.level)
+  prove is_dated_by_merge(old @dates, other.dates, @dates)
+  prove identical(@dates.times, times_of(history))
+  proof reached_by_the_latest(@scale, history, @totals, @ladder.level, @dates.reached_at)
+  @history = proof_only(history)
 }
 
-fn Tallies.credit(edit self, key: K, amount: Int) fails Overflow {
+fn credit<K: Key + Copy + Owned>(
+  scale: Scale,
+  edit totals: Map<K, Int>,
+  edit ladder: Ladder,
+  key: K,
+  amount: Int,
+) fails Overflow {
   require amount >= 0
+  proved require is_counted(scale, totals, ladder)
 
-  spec sum = (old self).total(key) + amount
+  spec sum = ((old totals).get(key) else 0) + amount
 
   claim fails == (sum > Int.max_value())
-  claim if fails { identical(self, old self) } else { @totals.get(key) == sum }
-  claim every other: K {
-    other == key or @totals.get(other) == (old @totals).get(other)
+  claim if fails {
+    identical(totals, old totals) and identical(ladder, old ladder)
+  } else {
+    totals.get(key) == sum
   }
 
-  claim @ladder.level >= old @ladder.level and identical(@scale, old @scale)
+  claim every other: K { other == key or totals.get(other) == (old totals).get(other) }
 
-  if edit @totals.get(key) is some(total) {
+  claim is_counted(scale, totals, ladder) and ladder.level >= old ladder.level
+
+  if edit totals.get(key) is some(total) {
     before = total
     total = before.checked_add(amount) else fail Overflow {}
-    @ladder.lift(@scale.rank(before), @scale.rank(total))
+    ladder.lift(scale.rank(before), scale.rank(total))
   } else {
-    @totals.set(key, amount)
-    @ladder.lift(0, @scale.rank(amount))
+    totals.set(key, amount)
+    ladder.lift(0, scale.rank(amount))
   }
 }
 
@@ -132,7 +191,15 @@ pub fn Tallies.level(self) -> Int {
 
 // Returns when the level was reached, or none at level 0. It's exact if the increments came in
 // order of time. Otherwise it's a time by which the level had certainly been reached.
-pub fn Tallies.reached_at(self) -> Moment? { @dates.reached_at }
+pub fn Tallies.reached_at(self) -> Moment? {
+  claim result == @dates.reached_at and (result is none) == (@level() == 0)
+  claim is_reached_by(@scale, @history, @level(), result)
+  claim if result is some(date) {
+    any increment in @history { increment.at == date }
+  }
+
+  @dates.reached_at
+}
 
 // Returns what the next level requires, or none at the top of the scale.
 pub fn Tallies.next(self) -> Goal? {
@@ -150,6 +217,7 @@ pub fn Tallies.cheapest_plan(self) -> Plan<K>? { cheapest(@totals, try @next()) 
 internal fn Tallies.forget(edit self, cutoff: Int) {
   claim covers(old @totals, @totals)
   claim @level() == (old self).level() and identical(@scale, old @scale)
+  claim identical(@dates, old @dates) and @history == old @history
 
   level = @ladder.level
   var surplus = @totals.count((_, total) => @scale.rank(total) >= level) - level

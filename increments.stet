@@ -1,0 +1,136 @@
+// The history of a keyed tracker, which only proofs have. It says what the totals truly are, and
+// what they were at any date, whatever the tracker has forgotten.
+
+import ./dates { is_latest }
+import ./levels { higher_totals_reach_as_far, reaches }
+import ./scale { Scale }
+
+pub spec data Increment<K: Key> { key: K, amount: Int, at: Moment }
+
+pub spec fn times_of<K: Key>(history: [Increment<K>]) -> [Moment] {
+  history.map(increment => increment.at)
+}
+
+// The increments that had happened by a date.
+pub spec fn until<K: Key>(history: [Increment<K>], date: Moment) -> [Increment<K>] {
+  history.filter(increment => increment.at <= date)
+}
+
+pub spec fn was_added<K: Key>(history: [Increment<K>], key: K) -> Bool {
+  any increment in history { increment.key == key }
+}
+
+pub spec fn true_total<K: Key>(history: [Increment<K>], key: K) -> Int {
+  history.sum(increment => if increment.key == key { increment.amount } else { 0 })
+}
+
+// Whether every key was really added, and no total is above the true one.
+pub spec fn is_within<K: Key>(totals: Map<K, Int>, history: [Increment<K>]) -> Bool {
+  every key, total in totals {
+    was_added(history, key) and total <= true_total(history, key)
+  }
+}
+
+// Whether every key that was added is there, with at least its true total, or as much as fits.
+pub spec fn has_true_totals<K: Key>(totals: Map<K, Int>, history: [Increment<K>]) -> Bool {
+  every increment in history {
+    totals.get(increment.key) is some(total)
+      and total >= min(true_total(history, increment.key), Int.max_value())
+  }
+}
+
+// Whether the true totals reach a level.
+pub spec fn truly_reaches<K: Key>(scale: Scale, history: [Increment<K>], level: Int) -> Bool {
+  opaque
+
+  every totals: Map<K, Int> {
+    if has_true_totals(totals, history) { reaches(scale, totals.values(), level) }
+  }
+}
+
+// Whether they had reached it by a date. Level 0 has no date.
+pub spec fn is_reached_by<K: Key>(
+  scale: Scale,
+  history: [Increment<K>],
+  level: Int,
+  date: Moment?,
+) -> Bool {
+  if date is some(at) { truly_reaches(scale, until(history, at), level) } else { level == 0 }
+}
+
+pub proof fn true_totals_reach_as_far<K: Key>(
+  scale: Scale,
+  history: [Increment<K>],
+  kept: Map<K, Int>,
+  level: Int,
+) {
+  require is_within(kept, history), reaches(scale, kept.values(), level)
+
+  claim truly_reaches(scale, history, level)
+
+  prove every totals: Map<K, Int> {
+    if has_true_totals(totals, history) { reaches(scale, totals.values(), level) }
+  } by {
+    higher_totals_reach_as_far(scale, totals, kept, level)
+  }
+}
+
+// A level that has been reached at all had been reached by the latest time.
+pub proof fn reached_by_the_latest<K: Key>(
+  scale: Scale,
+  history: [Increment<K>],
+  kept: Map<K, Int>,
+  level: Int,
+  date: Moment?,
+) {
+  require is_within(kept, history), reaches(scale, kept.values(), level)
+
+  claim if is_latest(times_of(history), date) { is_reached_by(scale, history, level, date) }
+
+  true_totals_reach_as_far(scale, history, kept, level)
+  if is_latest(times_of(history), date) and date is some(latest) {
+    prove every increment in history { increment.at <= latest }
+    prove identical(until(history, latest), history)
+  }
+}
+
+// A date stays safe when there are more increments, before it or after it.
+pub proof fn stays_reached<K: Key>(
+  scale: Scale,
+  history: [Increment<K>],
+  more: [Increment<K>],
+  level: Int,
+  date: Moment?,
+) {
+  require is_reached_by(scale, history, level, date)
+  require every increment in more { increment.amount >= 0 }
+
+  claim is_reached_by(scale, history + more, level, date)
+  claim is_reached_by(scale, more + history, level, date)
+
+  if date is some(at) {
+    prove identical(until(history + more, at), until(history, at) + until(more, at))
+    prove identical(until(more + history, at), until(more, at) + until(history, at))
+    more_reach_as_far(scale, until(history, at), until(more, at), level)
+  }
+}
+
+proof fn more_reach_as_far<K: Key>(
+  scale: Scale,
+  history: [Increment<K>],
+  more: [Increment<K>],
+  level: Int,
+) {
+  require truly_reaches(scale, history, level), every increment in more { increment.amount >= 0 }
+
+  claim truly_reaches(scale, history + more, level) and truly_reaches(scale, more + history, level)
+
+  prove every key: K { true_total(more, key) >= 0 }
+  prove every totals: Map<K, Int> {
+    if has_true_totals(totals, history + more) { has_true_totals(totals, history) }
+  }
+
+  prove every totals: Map<K, Int> {
+    if has_true_totals(totals, more + history) { has_true_totals(totals, history) }
+  }
+}
