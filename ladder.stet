@@ -31,7 +31,14 @@ pub fn Ladder.new() -> Ladder {
 pub fn Ladder.lift(edit self, from: Int, to: Int) {
   require from <= to
 
-  claim @level >= old @level
+  spec ahead = old @ahead + Int(from <= old @level < to)
+
+  claim if ahead > old @level {
+    @level == old @level + 1
+  } else {
+    @level == old @level and @ahead == ahead
+  }
+
   claim @level == old @level or (old self).at_least(@level) + Int(from < @level <= to) >= @level
   claim every higher: Positive {
     if higher > @level {

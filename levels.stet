@@ -48,6 +48,20 @@ pub spec fn is_goal(scale: Scale, scores: [Int], level: Int, next: Goal?) -> Boo
   }
 }
 
+// Whether one change did to the goal just what it should. If it brought one more item to the
+// threshold, one fewer is missing, and the last one raises the level. Otherwise the goal stands.
+pub spec fn is_progress(goal: Goal, is_one_more: Bool, level: Int, next: Goal?) -> Bool {
+  if is_one_more and goal.missing == 1 {
+    level == goal.level
+  } else {
+    level == goal.level - 1
+      and next is some(rest)
+      and rest.level == goal.level
+      and rest.threshold == goal.threshold
+      and rest.missing == goal.missing - Int(is_one_more)
+  }
+}
+
 // A finished score, in the history that only proofs have.
 pub spec data Finished { score: Int, at: Moment }
 

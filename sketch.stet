@@ -4,8 +4,8 @@
 import ./dates { Dates, is_dated_by_add, is_dated_by_merge }
 import ./ladder { Ladder }
 import ./levels {
-  Finished, Goal, Overflow, count_by, count_toward, goal_after, is_level, reached_by_the_latest,
-  reaches, scores_of, times_of,
+  Finished, Goal, Overflow, count_by, count_toward, goal_after, is_level, is_progress,
+  reached_by_the_latest, reaches, scores_of, times_of,
 }
 import ./scale { DifferentScales, Positive, Scale }
 
@@ -75,6 +75,9 @@ pub fn Sketch.add(edit self, score: Int, at: Moment) {
   claim identical(@scale, old @scale) and @precision == old @precision
   claim @level() >= (old self).level()
   claim is_dated_by_add(old @dates, @dates)
+  claim if (old self).next() is some(goal) {
+    is_progress(goal, score >= goal.threshold, @level(), @next())
+  }
 
   rank = @scale.rank(score)
   if rank > @ladder.level {
@@ -141,7 +144,18 @@ pub fn Sketch.reached_at(self) -> Moment? {
 
 // Returns what the sketch needs to show the next level, or none at the top of the scale. The exact
 // level may need less.
-pub fn Sketch.next(self) -> Goal? { goal_after(@scale, @ladder.level, @ladder.ahead) }
+pub fn Sketch.next(self) -> Goal? {
+  claim if result is some(goal) {
+    goal.level == @level() + 1
+      and @scale.exact_threshold(goal.level) == goal.threshold
+      and max(goal.level - count_toward(@scale, @seen, goal.level), 1) <= goal.missing <= goal.level
+  } else {
+    every score: Int { not @scale.meets(score, @level() + 1) }
+  }
+
+  proof @ladder.ahead_is_the_most()
+  goal_after(@scale, @ladder.level, @ladder.ahead)
+}
 
 // Rounds down to a multiple of a power of two, which leaves `precision` values between any rank and
 // twice that rank.
