@@ -1,6 +1,7 @@
 # Notes
 
 ## Open questions
+- **Should rule 5 hold for the level that a `KeyedSketch` shows, once it has forgotten a key?** By the key's real total it doesn't. With capacity 2, after a+9, b+1 and c+1, the goal is one more key at 2. After b+1 the real level is 2, but the sketch has forgotten b's first 1, and shows 1. Showing 2 would take remembering every key, which is what `Tallies` does. So the goal goes by `KeyedSketch.total`, which says what the sketch has counted. Meeting it by those totals raises the level that's shown, and meeting it by the real totals raises the real level.
 - **Which stream is the approximate form for?** The spec doesn't say, so there's one for each: `Sketch` for finished scores, and `KeyedSketch` for increments.
 - **When was a level reached, if the input is merged or out of order?** For finished scores it's the true date, whatever the order. The other forms keep no history, so they give a time by which the level had certainly been reached.
 - **Does "any rising scale" include an endless formula of the user's own?** We took it not to, since such a formula can't be checked to rise, or compared before a merge. Straight lines and squares are endless, and any other scale is a list, as long as the user likes.
@@ -22,6 +23,7 @@
 - Merging doesn't look for duplicates, so whatever both sides have seen counts twice.
 - A merge needs scales of the same kind with the same numbers. `standard()` is `linear(1, 1)`, and a tabulated scale is a listed one.
 - Keyed sketches of different capacities can be merged, and the result has the capacity of the one that's merged into.
+- A `KeyedSketch` can forget a key that's partway to the goal's threshold, so many small increments spread over many keys may never get there. It never forgets one that has reached it.
 - The date of `Scores` moves earlier if older scores arrive that would have reached the level sooner.
 - The other trackers date a new level by the latest time that they've seen, so one time that's far in the future dates every later level. After a merge, a level that one side had keeps that side's date, or the earlier one if both had it.
 - A plan lists its smallest top-ups first. Of keys that tie, it picks the one that was added first.

@@ -39,12 +39,12 @@ demo/main.stet is a longer example, with dates, a merge and a sketch.
 
 Scores and amounts are Ints, and `at` is a Moment. For fractions, count in a smaller unit: with hundredths of a mile, use `Scale.linear(100, 100)`.
 
-A `KeyedSketch` forgets its lowest totals, and has no bound on how low it may be. It does well when some keys are much busier than the rest, and badly when all are alike. Give it a capacity many times the level that you expect.
+A `KeyedSketch` forgets its lowest totals, and has no bound on how low it may be. It does well when some keys are much busier than the rest, and badly when all are alike. Its `total(key)` is what a key has been given since it was last forgotten, and its level and goal go by that. Give it a capacity many times the level that you expect.
 
 | Every tracker has | What it does |
 |-|-|
 | `level()` | Returns the level. |
-| `next()` | Returns a `Goal`: for `level`, `missing` more items have to reach `threshold`. It's none at the top of the scale. A sketch's goal is what it needs to show that level. |
+| `next()` | Returns a `Goal`: for `level`, `missing` more items have to reach `threshold`. It's none at the top of the scale. A sketch's goal is what it needs to show that level, so a key that a `KeyedSketch` forgot has to reach `threshold` again. |
 | `reached_at()` | Returns when the level was reached, or none at level 0. `Scores` gives the true time, in whatever order the scores came. `Tallies` does if they came in order and without merges. Otherwise it's a time by which the level had certainly been reached. |
 | `merge(other)` | Adds all that another tracker of the same type has seen. The totals of a key that both have are added up. |
 

@@ -2,7 +2,7 @@
 // what they were at any date, whatever the tracker has forgotten.
 
 import ./dates { is_latest }
-import ./levels { higher_totals_reach_as_far, reaches }
+import ./levels { higher_totals_count_as_many, reaches }
 import ./scale { Scale }
 
 pub spec data Increment<K: Key> { key: K, amount: Int, at: Moment }
@@ -71,7 +71,7 @@ pub proof fn true_totals_reach_as_far<K: Key>(
   prove every totals: Map<K, Int> {
     if has_true_totals(totals, history) { reaches(scale, totals.values(), level) }
   } by {
-    higher_totals_reach_as_far(scale, totals, kept, level)
+    higher_totals_count_as_many(scale, totals, kept, level)
   }
 }
 

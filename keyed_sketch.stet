@@ -5,11 +5,13 @@
 import sorted
 import ./dates { is_dated_by_add, is_dated_by_merge }
 import ./increments {
-  Increment, is_reached_by, true_total, true_totals_reach_as_far, truly_reaches,
+  Increment, has_true_totals, is_reached_by, true_total, true_totals_reach_as_far, truly_reaches,
 }
-import ./levels { Goal, Overflow, covers, is_level }
+import ./levels {
+  Goal, Overflow, count_toward, covers, higher_totals_count_as_many, is_goal, is_level, is_progress,
+}
 import ./scale { DifferentScales, Positive, Scale }
-import ./tallies { NegativeIncrement, Tallies }
+import ./tallies { NegativeIncrement, Tallies, crosses }
 
 // Keeps at most `capacity` keys, or twice its level if that's more. It's exact until it has seen
 // more keys than that.
@@ -42,6 +44,11 @@ pub fn KeyedSketch.add(edit self, key: K, amount: Int, at: Moment)
 
   claim @level() >= (old self).level() and identical(@scale(), (old self).scale())
 
+  // Forgetting never undoes a step toward the goal.
+  claim if succeeds and (old self).next() is some(goal) {
+    is_progress(goal, crosses(old @tallies.totals, key, amount, goal.threshold), @level(), @next())
+  }
+
   @tallies.add(key, amount, at)
   trim(edit @tallies, @capacity)
 }
@@ -67,6 +74,14 @@ pub fn KeyedSketch.merge(edit self, other: KeyedSketch<K>) fails DifferentScales
   trim(edit @tallies, @capacity)
 }
 
+// Returns what a key has been given since the sketch last forgot it, which is what counts toward
+// the level and the goal.
+pub fn KeyedSketch.total(self, key: K) -> Int {
+  claim result == @tallies.total(key) and result <= true_total(@tallies.history, key)
+
+  @tallies.total(key)
+}
+
 pub fn KeyedSketch.level(self) -> Int {
   // It's the exact level of the totals that were kept, and the true totals reach it too.
   claim is_level(@scale(), @tallies.totals.values(), result)
@@ -87,14 +102,38 @@ pub fn KeyedSketch.reached_at(self) -> Moment? {
   @tallies.reached_at()
 }
 
-// Returns what the sketch needs to show the next level, or none at the top of the scale. The exact
-// level may need less.
-pub fn KeyedSketch.next(self) -> Goal? { @tallies.next() }
+// Returns what the sketch needs to show the next level, or none at the top of the scale. It goes by
+// `total`, so a key that was forgotten has to reach the threshold again. The exact level may need
+// less.
+pub fn KeyedSketch.next(self) -> Goal? {
+  claim is_goal(@scale(), @tallies.totals.values(), @level(), result)
+
+  // Whatever was forgotten, the goal is enough for the real level.
+  claim if result is some(goal) {
+    every totals: Map<K, Int> {
+      if has_true_totals(totals, @tallies.history) {
+        count_toward(@scale(), totals.values(), goal.level) + goal.missing >= goal.level
+      }
+    }
+  }
+
+  prove every totals: Map<K, Int> {
+    if has_true_totals(totals, @tallies.history) {
+      count_toward(@scale(), totals.values(), @level() + 1)
+        >= count_toward(@scale(), @tallies.totals.values(), @level() + 1)
+    }
+  } by {
+    higher_totals_count_as_many(@scale(), totals, @tallies.totals, @level() + 1)
+  }
+
+  @tallies.next()
+}
 
 // If there are too many keys, forgets at least half of them.
 fn trim<K: Key + Copy + Owned>(edit tallies: Tallies<K>, capacity: Positive) {
   claim covers(old tallies.totals, tallies.totals)
   claim tallies.level() == (old tallies).level() and identical(tallies.scale, old tallies.scale)
+  claim tallies.next() == (old tallies).next()
   claim identical(tallies.dates, old tallies.dates) and tallies.history == old tallies.history
 
   limit = max(capacity, 2 * tallies.level())

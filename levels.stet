@@ -93,15 +93,15 @@ pub spec fn covers<K: Key>(larger: Map<K, Int>, smaller: Map<K, Int>) -> Bool {
   every key, total in smaller { larger.get(key) is some(more) and more >= total }
 }
 
-pub proof fn higher_totals_reach_as_far<K: Key>(
+pub proof fn higher_totals_count_as_many<K: Key>(
   scale: Scale,
   larger: Map<K, Int>,
   smaller: Map<K, Int>,
   level: Int,
 ) {
-  require covers(larger, smaller), reaches(scale, smaller.values(), level)
+  require covers(larger, smaller)
 
-  claim reaches(scale, larger.values(), level)
+  claim count_toward(scale, larger.values(), level) >= count_toward(scale, smaller.values(), level)
 
   few = smaller.entry_list().filter(entry => scale.meets(entry.value, level))
   many = larger.entry_list().filter(entry => scale.meets(entry.value, level))

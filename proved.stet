@@ -48,5 +48,13 @@ fn use_key<K: Key + Copy + Owned>(scale: Scale, key: K, amount: Int, at: Moment)
   tallies.merge(tallies)
   sketch.add(key, amount, at)
   sketch.merge(sketch)
-  _ = (tallies.level(), tallies.next(), tallies.reached_at(), sketch.level(), sketch.reached_at())
+  _ = (
+    tallies.level(),
+    tallies.next(),
+    tallies.reached_at(),
+    sketch.level(),
+    sketch.reached_at(),
+    sketch.next(),
+    sketch.total(key),
+  )
 }

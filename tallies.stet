@@ -6,8 +6,8 @@ import ./increments {
 }
 import ./ladder { Ladder }
 import ./levels {
-  Goal, Overflow, count_toward, covers, goal_after, higher_totals_reach_as_far, is_goal, is_level,
-  reaches,
+  Goal, Overflow, count_toward, covers, goal_after, higher_totals_count_as_many, is_goal, is_level,
+  is_progress, reaches,
 }
 import ./plans { Plan, cheapest }
 import ./scale { DifferentScales, Positive, Scale }
@@ -68,6 +68,10 @@ pub fn Tallies.add(edit self, key: K, amount: Int, at: Moment) fails NegativeInc
   }
 
   claim @level() >= (old self).level() and identical(@scale, old @scale)
+  claim if succeeds and (old self).next() is some(goal) {
+    is_progress(goal, crosses(old @totals, key, amount, goal.threshold), @level(), @next())
+  }
+
   claim if succeeds {
     @history == old @history + [Increment { key, amount, at }]
       and is_dated_by_add(old @dates, @dates)
@@ -85,6 +89,15 @@ pub fn Tallies.add(edit self, key: K, amount: Int, at: Moment) fails NegativeInc
   @dates.record(@ladder.level, at)
   @history = proof_only(@history + [Increment { key, amount, at }])
   proof reached_by_the_latest(@scale, @history, @totals, @ladder.level, @dates.reached_at)
+}
+
+// Whether an increment brings a key to a threshold that it hadn't reached.
+internal spec fn crosses<K: Key>(totals: Map<K, Int>, key: K, amount: Int, threshold: Int) -> Bool {
+  if totals.get(key) is some(total) {
+    total < threshold <= total + amount
+  } else {
+    threshold <= amount
+  }
 }
 
 // Adds each of `other`'s totals to the same key's total here. It takes time in proportion to the
@@ -126,7 +139,7 @@ pub fn Tallies.merge(edit self, other: Tallies<K>) fails DifferentScales | Overf
     credit(@scale, edit @totals, edit @ladder, key, amount)
   }
 
-  proof higher_totals_reach_as_far(@scale, @totals, other.totals, other.ladder.level)
+  proof higher_totals_count_as_many(@scale, @totals, other.totals, other.ladder.level)
   spec history = @history + other.history
   prove is_reached_by(@scale, history, @dates.level, @dates.reached_at) by {
     stays_reached(@scale, @history, other.history, @dates.level, @dates.reached_at)
@@ -217,6 +230,7 @@ pub fn Tallies.cheapest_plan(self) -> Plan<K>? { cheapest(@totals, try @next()) 
 internal fn Tallies.forget(edit self, cutoff: Int) {
   claim covers(old @totals, @totals)
   claim @level() == (old self).level() and identical(@scale, old @scale)
+  claim @next() == (old self).next()
   claim identical(@dates, old @dates) and @history == old @history
 
   level = @ladder.level

@@ -1,4 +1,4 @@
-import eddington { DifferentScales, KeyedSketch, NegativeIncrement, Overflow, Scale }
+import eddington { DifferentScales, Goal, KeyedSketch, NegativeIncrement, Overflow, Scale }
 import ./model { Increment, Rule, day, totals_of }
 
 // The model has eight keys, so most of these have to forget some.
@@ -18,6 +18,18 @@ test "a key that's forgotten starts again, which can cost a level" {
   var sketch = KeyedSketch<Text>.new(capacity: 2)
   for (key, amount) in [("a", 9), ("b", 1), ("c", 1), ("b", 1)] { sketch.add(key, amount, day(1)) }
   expect sketch.level() == 1
+}
+
+test "the goal goes by the sketch's totals, so a forgotten key has to reach the threshold again" {
+  var sketch = KeyedSketch<Text>.new(capacity: 2)
+  for (key, amount) in [("a", 9), ("b", 1), ("c", 1)] { sketch.add(key, amount, day(1)) }
+  goal = Goal { level: 2, threshold: 2, missing: 1 }
+  expect sketch.next() == goal and sketch.total("b") == 0
+
+  sketch.add("b", 1, day(2))
+  expect sketch.next() == goal and sketch.total("b") == 1
+  sketch.add("b", 1, day(3))
+  expect sketch.level() == 2 and sketch.reached_at() == day(3)
 }
 
 test "a keyed sketch refuses what an exact tally would" {
@@ -56,6 +68,43 @@ test "a keyed sketch never overstates, and is exact while every key fits" (
   goal = sketch.next() else return
   for n in 0..goal.missing { sketch.add(100 + n, max(goal.threshold, 0), day(0)) }
   expect sketch.level() == goal.level
+}
+
+// The keys may be kept, forgotten or new, and each is raised in steps until the sketch counts it.
+test "small increments to any keys meet the goal" (
+  rule: Rule,
+  capacity: Capacity,
+  step: Capacity,
+  stream: List<Increment>,
+) {
+  var sketch = KeyedSketch<Int>.new(rule.scale(), capacity)
+  for increment in stream {
+    sketch.add(increment.key, increment.amount, day(increment.day))
+  }
+
+  goal = sketch.next() else return
+
+  // A key that isn't there has a total of 0 but counts toward nothing. Those from 8 up are new.
+  threshold = max(goal.threshold, 1)
+  var missing = goal.missing
+  for key in 0..20 {
+    if missing == 0 { break }
+    if sketch.total(key) >= goal.threshold and key < 8 { continue }
+    expect sketch.next() == Goal { ..goal, missing }
+
+    // The first step can be forgotten at once, but that makes room for the rest.
+    for _ in 0..=threshold {
+      if sketch.total(key) < threshold { sketch.add(key, step, day(0)) }
+    }
+
+    expect sketch.total(key) >= goal.threshold
+    missing -= 1
+
+    // A passing key doesn't undo that.
+    if goal.threshold > 0 { sketch.add(100 + key, 0, day(0)) }
+  }
+
+  expect missing == 0 and sketch.level() == goal.level
 }
 
 test "merged keyed sketches never overstate, and are exact while every key fits" (
@@ -99,12 +148,7 @@ test "a merge into a sketch with room is exact, however small the other's capaci
 
   roomy.merge(other)
 
-  // A key that was forgotten would show once it grows.
-  var totals = totals_of(ours + theirs)
-  for key, _ in copy totals {
-    roomy.add(key, 1, day(0))
-    totals.increment(key)
-    expect roomy.level() == rule.level(totals.values())
-    expect roomy.next() == rule.goal(totals.values())
-  }
+  totals = totals_of(ours + theirs)
+  expect totals.all((key, total) => roomy.total(key) == total)
+  expect roomy.level() == rule.level(totals.values()) and roomy.next() == rule.goal(totals.values())
 }
