@@ -2,7 +2,6 @@
 // the half with the lowest totals. A key that comes back starts again from 0, so no total is ever
 // too high, and nor is the level.
 
-import sorted
 import ./dates { is_dated_by_add, is_dated_by_merge }
 import ./increments {
   Increment, has_true_totals, is_reached_by, true_total, true_totals_reach_as_far, truly_reaches,
@@ -11,17 +10,21 @@ import ./levels {
   Goal, Overflow, count_toward, covers, higher_totals_count_as_many, is_goal, is_level, is_progress,
 }
 import ./scale { DifferentScales, Positive, Scale }
+import ./select { split_at }
 import ./tallies { NegativeIncrement, Tallies, crosses }
 
 // Keeps at most `capacity` keys, or twice its level if that's more. It's exact until it has seen
 // more keys than that.
 pub type KeyedSketch<K: Key + Copy + Owned> { pub readonly capacity: Positive, tallies: Tallies<K> }
+  claim @tallies.totals.size <= max(@capacity, 2 * @tallies.level())
 
 pub fn KeyedSketch.new(
   scale: Scale = Scale.standard(),
   capacity: Positive = 10_000,
 ) -> KeyedSketch<K> {
-  claim result.tallies.history.is_empty() and identical(result.scale(), scale)
+  claim result.tallies.history.is_empty()
+    and identical(result.scale(), scale)
+    and result.capacity == capacity
 
   KeyedSketch { capacity, tallies: Tallies<K>.new(scale) }
 }
@@ -42,7 +45,9 @@ pub fn KeyedSketch.add(edit self, key: K, amount: Int, at: Moment)
       and is_dated_by_add(old @tallies.dates, @tallies.dates)
   }
 
-  claim @level() >= (old self).level() and identical(@scale(), (old self).scale())
+  claim @level() >= (old self).level()
+    and identical(@scale(), (old self).scale())
+    and @capacity == old @capacity
 
   // Forgetting never undoes a step toward the goal.
   claim if succeeds and (old self).next() is some(goal) {
@@ -68,7 +73,7 @@ pub fn KeyedSketch.merge(edit self, other: KeyedSketch<K>) fails DifferentScales
   }
 
   claim if succeeds { @level() >= max((old self).level(), other.level()) }
-  claim identical(@scale(), (old self).scale())
+  claim identical(@scale(), (old self).scale()) and @capacity == old @capacity
 
   @tallies.merge(other.tallies)
   trim(edit @tallies, @capacity)
@@ -133,12 +138,22 @@ pub fn KeyedSketch.next(self) -> Goal? {
 fn trim<K: Key + Copy + Owned>(edit tallies: Tallies<K>, capacity: Positive) {
   claim covers(old tallies.totals, tallies.totals)
   claim tallies.level() == (old tallies).level() and identical(tallies.scale, old tallies.scale)
+  claim if (old tallies).totals.size <= max(capacity, 2 * (old tallies).level()) {
+    identical(tallies, old tallies)
+  } else {
+    tallies.totals.size <= max(capacity / 2, tallies.level())
+  }
+
   claim tallies.next() == (old tallies).next()
   claim identical(tallies.dates, old tallies.dates) and tallies.history == old tallies.history
 
   limit = max(capacity, 2 * tallies.level())
   if tallies.totals.size <= limit { return }
   var totals = tallies.totals.values()
-  sorted.select_nth(edit totals, limit / 2, (a, b) => a > b)
-  tallies.forget(totals[limit / 2])
+  split_at(edit totals, limit / 2, (a, b) => a > b)
+  cutoff = totals[limit / 2]
+  prove totals[limit / 2..].count(total => total > cutoff) == 0
+  prove totals.count(total => total > cutoff) <= limit / 2
+  prove tallies.totals.values().count(total => total > cutoff) <= limit / 2
+  tallies.forget(cutoff)
 }

@@ -231,6 +231,7 @@ internal fn Tallies.forget(edit self, cutoff: Int) {
   claim covers(old @totals, @totals)
   claim @level() == (old self).level() and identical(@scale, old @scale)
   claim @next() == (old self).next()
+  claim @totals.size <= max(@level(), (old @totals).values().count(total => total > cutoff))
   claim identical(@dates, old @dates) and @history == old @history
 
   level = @ladder.level
@@ -238,6 +239,14 @@ internal fn Tallies.forget(edit self, cutoff: Int) {
   for position in reverse 0..@totals.size {
     invariant position <= @totals.size and covers(old @totals, @totals)
     invariant every _, total in @totals { total >= 0 }
+    invariant @totals.values().count(total => total > cutoff)
+      == (old @totals).values().count(total => total > cutoff)
+    invariant every total in @totals.values()[position..] {
+      total > cutoff
+        or @scale.meets(total, level + 1)
+        or (surplus == 0 and level > 0 and @scale.meets(total, level))
+    }
+
     invariant surplus >= 0
       and (level == 0 or count_toward(@scale, @totals.values(), level) == level + surplus)
     invariant every higher: Positive {
