@@ -39,6 +39,13 @@ pub spec fn has_true_totals<K: Key>(totals: Map<K, Int>, history: [Increment<K>]
   }
 }
 
+// Whether the increments have no more than `most` different keys.
+pub spec fn has_few_keys<K: Key>(history: [Increment<K>], most: Int) -> Bool {
+  any keys: List<K> {
+    keys.size <= most and every increment in history { keys.has(increment.key) }
+  }
+}
+
 // Whether the true totals reach a level.
 pub spec fn truly_reaches<K: Key>(scale: Scale, history: [Increment<K>], level: Int) -> Bool {
   opaque
@@ -56,6 +63,58 @@ pub spec fn is_reached_by<K: Key>(
   date: Moment?,
 ) -> Bool {
   if date is some(at) { truly_reaches(scale, until(history, at), level) } else { level == 0 }
+}
+
+pub proof fn few_keys_make_few_totals<K: Key>(
+  history: [Increment<K>],
+  kept: Map<K, Int>,
+  most: Int,
+) {
+  require is_within(kept, history)
+
+  claim if has_few_keys(history, most) { kept.size <= most }
+
+  prove every keys: List<K> {
+    if every increment in history { keys.has(increment.key) } { kept.size <= keys.size }
+  } by {
+    pigeonhole(kept.entry_list(), entry => entry.key, keys)
+  }
+}
+
+pub proof fn true_totals_add_up<K: Key>(
+  ours: Map<K, Int>,
+  our_history: [Increment<K>],
+  theirs: Map<K, Int>,
+  their_history: [Increment<K>],
+  sums: Map<K, Int>,
+) {
+  require (every _, total in ours { total >= 0 }) and every _, total in theirs { total >= 0 }
+  require every key: K {
+    sums.has(key) == (ours.has(key) or theirs.has(key))
+      and (sums.get(key) else 0) == (ours.get(key) else 0) + (theirs.get(key) else 0)
+  }
+
+  claim if has_true_totals(ours, our_history) and has_true_totals(theirs, their_history) {
+    has_true_totals(sums, our_history + their_history)
+  }
+
+  prove every increment in our_history + their_history {
+    if has_true_totals(ours, our_history) and has_true_totals(theirs, their_history) {
+      sums.get(increment.key) is some(total)
+        and total >= min(true_total(our_history + their_history, increment.key), Int.max_value())
+    }
+  } by {
+    has_true_total(ours, our_history, increment.key)
+    has_true_total(theirs, their_history, increment.key)
+  }
+}
+
+proof fn has_true_total<K: Key>(totals: Map<K, Int>, history: [Increment<K>], key: K) {
+  require has_true_totals(totals, history), every _, total in totals { total >= 0 }
+
+  claim (totals.get(key) else 0) >= min(true_total(history, key), Int.max_value())
+
+  if not was_added(history, key) { prove true_total(history, key) == 0 }
 }
 
 pub proof fn true_totals_reach_as_far<K: Key>(

@@ -4,7 +4,8 @@
 
 import ./dates { is_dated_by_add, is_dated_by_merge }
 import ./increments {
-  Increment, has_true_totals, is_reached_by, true_total, true_totals_reach_as_far, truly_reaches,
+  Increment, few_keys_make_few_totals, has_few_keys, has_true_totals, is_reached_by, true_total,
+  true_totals_reach_as_far, truly_reaches,
 }
 import ./levels {
   Goal, Overflow, count_toward, covers, higher_totals_count_as_many, is_goal, is_level, is_progress,
@@ -48,6 +49,9 @@ pub fn KeyedSketch.add(edit self, key: K, amount: Int, at: Moment)
   claim @level() >= (old self).level()
     and identical(@scale(), (old self).scale())
     and @capacity == old @capacity
+  claim if (old @tallies).is_exact() and has_few_keys(@tallies.history, @capacity) {
+    @tallies.is_exact()
+  }
 
   // Forgetting never undoes a step toward the goal.
   claim if succeeds and (old self).next() is some(goal) {
@@ -55,6 +59,7 @@ pub fn KeyedSketch.add(edit self, key: K, amount: Int, at: Moment)
   }
 
   @tallies.add(key, amount, at)
+  proof few_keys_make_few_totals(@tallies.history, @tallies.totals, @capacity)
   trim(edit @tallies, @capacity)
 }
 
@@ -72,10 +77,17 @@ pub fn KeyedSketch.merge(edit self, other: KeyedSketch<K>) fails DifferentScales
       and is_dated_by_merge(old @tallies.dates, other.tallies.dates, @tallies.dates)
   }
 
+  claim if (old @tallies).is_exact()
+      and other.tallies.is_exact()
+      and has_few_keys(@tallies.history, @capacity) {
+    @tallies.is_exact()
+  }
+
   claim if succeeds { @level() >= max((old self).level(), other.level()) }
   claim identical(@scale(), (old self).scale()) and @capacity == old @capacity
 
   @tallies.merge(other.tallies)
+  proof few_keys_make_few_totals(@tallies.history, @tallies.totals, @capacity)
   trim(edit @tallies, @capacity)
 }
 
@@ -83,6 +95,9 @@ pub fn KeyedSketch.merge(edit self, other: KeyedSketch<K>) fails DifferentScales
 // the level and the goal.
 pub fn KeyedSketch.total(self, key: K) -> Int {
   claim result == @tallies.total(key) and result <= true_total(@tallies.history, key)
+  claim if @tallies.is_exact() {
+    result == min(true_total(@tallies.history, key), Int.max_value())
+  }
 
   @tallies.total(key)
 }

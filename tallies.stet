@@ -2,7 +2,8 @@
 
 import ./dates { Dates, is_dated_by_add, is_dated_by_merge }
 import ./increments {
-  Increment, is_reached_by, is_within, reached_by_the_latest, stays_reached, times_of,
+  Increment, has_true_totals, is_reached_by, is_within, reached_by_the_latest, stays_reached,
+  times_of, true_totals_add_up,
 }
 import ./ladder { Ladder }
 import ./levels {
@@ -45,6 +46,9 @@ spec fn is_counted<K: Key>(scale: Scale, totals: Map<K, Int>, ladder: Ladder) ->
     }
 }
 
+// Whether it has the true total of every key that was ever added. Only `forget` changes that.
+internal spec fn Tallies.is_exact(self) -> Bool { has_true_totals(@totals, @history) }
+
 pub fn Tallies.new(scale: Scale = Scale.standard()) -> Tallies<K> {
   claim result.totals.is_empty() and result.history.is_empty() and identical(result.scale, scale)
 
@@ -68,6 +72,7 @@ pub fn Tallies.add(edit self, key: K, amount: Int, at: Moment) fails NegativeInc
   }
 
   claim @level() >= (old self).level() and identical(@scale, old @scale)
+  claim if (old self).is_exact() { @is_exact() }
   claim if succeeds and (old self).next() is some(goal) {
     is_progress(goal, crosses(old @totals, key, amount, goal.threshold), @level(), @next())
   }
@@ -116,6 +121,7 @@ pub fn Tallies.merge(edit self, other: Tallies<K>) fails DifferentScales | Overf
 
   claim @level() >= (old self).level() and identical(@scale, old @scale)
   claim if succeeds { @level() >= other.level() }
+  claim if (old self).is_exact() and other.is_exact() { @is_exact() }
   claim if succeeds {
     @history == old @history + other.history and is_dated_by_merge(old @dates, other.dates, @dates)
   }
@@ -140,6 +146,7 @@ pub fn Tallies.merge(edit self, other: Tallies<K>) fails DifferentScales | Overf
   }
 
   proof higher_totals_count_as_many(@scale, @totals, other.totals, other.ladder.level)
+  proof true_totals_add_up(old @totals, @history, other.totals, other.history, @totals)
   spec history = @history + other.history
   prove is_reached_by(@scale, history, @dates.level, @dates.reached_at) by {
     stays_reached(@scale, @history, other.history, @dates.level, @dates.reached_at)
