@@ -40,6 +40,7 @@ pub fn Ladder.lift(edit self, from: Int, to: Int) {
   }
 
   claim @level == old @level or (old self).at_least(@level) + Int(from < @level <= to) >= @level
+  claim every rank, _ in @counts { rank == to or (old @counts).has(rank) }
   claim every higher: Positive {
     if higher > @level {
       @at_least(higher) == (old self).at_least(higher) + Int(from < higher <= to)
@@ -69,6 +70,7 @@ pub fn Ladder.merge(edit self, other: Ladder) fails Overflow {
 
   claim fails == (old @ahead + other.ahead > Int.max_value())
   claim if fails { identical(self, old self) } else { @level >= start }
+  claim every rank, _ in @counts { (old @counts).has(rank) or other.counts.has(rank) }
   claim if other.level == 0 { @level == old @level }
   claim if succeeds and @level > start {
     (old self).at_least(@level) + other.at_least(@level) >= @level
@@ -93,14 +95,17 @@ pub fn Ladder.merge(edit self, other: Ladder) fails Overflow {
 fn add_counts(edit counts: Map<Int, Int>, more: Map<Int, Int>) {
   proved require (every _, count in counts { count > 0 }) and every _, count in more { count > 0 }
 
-  claim every _, count in counts { count > 0 }
+  claim every rank, count in counts { count > 0 and ((old counts).has(rank) or more.has(rank)) }
   claim counts.values().sum() == (old counts).values().sum() + more.values().sum()
   claim every rank: Positive {
     sum_from(counts, rank) == sum_from(old counts, rank) + sum_from(more, rank)
   }
 
   for done in 0..more.size {
-    invariant every _, count in counts { count > 0 }
+    invariant every rank, count in counts {
+      count > 0 and ((old counts).has(rank) or more.has(rank))
+    }
+
     invariant counts.values().sum() == (old counts).values().sum() + more.values()[..done].sum()
     invariant every rank: Positive {
       sum_from(counts, rank)

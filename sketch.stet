@@ -7,6 +7,7 @@ import ./levels {
   Finished, Goal, Overflow, count_by, count_toward, goal_after, is_level, is_progress,
   reached_by_the_latest, reaches, scores_of, times_of,
 }
+import ./rounding { few_counters, is_round, round_down }
 import ./scale { DifferentScales, Positive, Scale }
 
 // Merging would silently make the finer sketch as coarse as the other.
@@ -45,6 +46,10 @@ pub type Sketch {
       }
     }
   }
+
+  // Apart from the one for the next level, each counter is for a rounded rank.
+  claim every rank, _ in @ladder.counts { rank == @ladder.level + 1 or is_round(rank, @precision) }
+  claim @ladder.counts.size <= 64 * @precision
 
   claim @seen == scores_of(@history) and @dates.times == times_of(@history)
   claim @dates.level == @ladder.level
@@ -85,6 +90,7 @@ pub fn Sketch.add(edit self, score: Int, at: Moment) {
     @ladder.lift(0, max(round_down(rank, @precision), @ladder.level + 1))
   }
 
+  proof few_counters(@ladder.counts, @ladder.level, @precision)
   @dates.record(@ladder.level, at)
   @seen = proof_only(@seen + [score])
   @history = proof_only(@history + [Finished { score, at }])
@@ -113,6 +119,7 @@ pub fn Sketch.merge(edit self, other: Sketch)
   if @scale != other.scale { fail DifferentScales {} }
   if @precision != other.precision { fail DifferentPrecisions {} }
   @ladder.merge(other.ladder)
+  proof few_counters(@ladder.counts, @ladder.level, @precision)
   @dates.merge(other.dates, @ladder.level)
   @seen = proof_only(@seen + other.seen)
   @history = proof_only(@history + other.history)
@@ -155,15 +162,4 @@ pub fn Sketch.next(self) -> Goal? {
 
   proof @ladder.ahead_is_the_most()
   goal_after(@scale, @ladder.level, @ladder.ahead)
-}
-
-// Rounds down to a multiple of a power of two, which leaves `precision` values between any rank and
-// twice that rank.
-fn round_down(rank: Positive, precision: Positive) -> Int {
-  claim result <= rank and (rank - result) * precision < rank
-
-  most = rank / precision
-  var step = 1
-  while step <= most / 2 { step *= 2 }
-  rank - rank % step
 }

@@ -1,0 +1,96 @@
+// How a sketch rounds its ranks, and why that leaves few different ones.
+
+import ./scale { Positive }
+
+// Rounds down to a multiple of a power of two, which leaves `precision` values between any rank and
+// twice that rank.
+pub fn round_down(rank: Positive, precision: Positive) -> Int {
+  claim result <= rank and (rank - result) * precision < rank
+  claim is_round(result, precision)
+
+  most = rank / precision
+  var step = 1
+  spec var bits = 0
+  while step <= most / 2 {
+    invariant bits >= 0 and step == 1 << bits and (step == 1 or step <= most)
+
+    step *= 2
+    spec bits += 1
+  }
+
+  prove rank / step < 2 * precision
+  prove rank - rank % step == (rank / step) * (1 << bits)
+  proof doubles_are_round(rank / step, bits, precision)
+  rank - rank % step
+}
+
+// Whether a rank is a number below 2 * precision, times a power of two.
+pub spec fn is_round(rank: Int, precision: Positive) -> Bool {
+  decreases rank
+
+  rank < 2 * precision or (rank % 2 == 0 and is_round(rank / 2, precision))
+}
+
+// Numbers the round ranks in order: 1, 2, 3 and so on.
+spec fn place(rank: Int, precision: Positive) -> Int {
+  decreases rank
+
+  claim result >= min(rank, 2 * precision)
+
+  if rank < 2 * precision { rank } else { precision + place(rank / 2, precision) }
+}
+
+// The round ranks of an Int have places below 64 * precision, and place 0 is left for one more.
+pub proof fn few_counters(counts: Map<Int, Int>, level: Int, precision: Positive) {
+  require every rank, _ in counts {
+    rank > 0 and (rank == level + 1 or is_round(rank, precision))
+  }
+
+  claim counts.size <= 64 * precision
+
+  ranks = counts.keys()
+  prove every rank in ranks { place(rank, precision) < 64 * precision } by {
+    places_are_few(rank, 62, precision)
+  }
+
+  prove every i in 0..ranks.size {
+    every j in 0..i {
+      counter_place(ranks[i], level, precision) != counter_place(ranks[j], level, precision)
+    }
+  } by {
+    places_differ(ranks[i], ranks[j], precision)
+  }
+
+  pigeonhole_in_range(ranks, rank => counter_place(rank, level, precision), 0, 64 * precision)
+}
+
+spec fn counter_place(rank: Int, level: Int, precision: Positive) -> Int {
+  if rank == level + 1 { 0 } else { place(rank, precision) }
+}
+
+proof fn doubles_are_round(small: Int, bits: Int, precision: Positive) {
+  require 0 <= small < 2 * precision, bits >= 0
+
+  claim is_round(small * (1 << bits), precision)
+
+  if bits > 0 { doubles_are_round(small, bits - 1, precision) }
+}
+
+proof fn places_are_few(rank: Int, bits: Int, precision: Positive) {
+  require bits >= 0, 0 <= rank < 2 * (1 << bits)
+  decreases bits
+
+  claim place(rank, precision) < (bits + 2) * precision
+
+  if bits > 0 { places_are_few(rank / 2, bits - 1, precision) }
+}
+
+proof fn places_differ(a: Int, b: Int, precision: Positive) {
+  decreases a
+
+  claim if a != b and is_round(a, precision) and is_round(b, precision) {
+    place(a, precision) != place(b, precision)
+  }
+
+  if a >= 2 * precision and b >= 2 * precision { places_differ(a / 2, b / 2, precision) }
+}
