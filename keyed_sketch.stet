@@ -11,7 +11,7 @@ import ./levels {
   Goal, Overflow, count_toward, covers, higher_totals_count_as_many, is_goal, is_level, is_progress,
 }
 import ./scale { DifferentScales, Positive, Scale }
-import ./select { split_at }
+import ./select { nth_lowest }
 import ./tallies { NegativeIncrement, Tallies, crosses }
 
 // Keeps at most `capacity` keys, or twice its level if that's more. It's exact until it has seen
@@ -164,11 +164,7 @@ fn trim<K: Key + Copy + Owned>(edit tallies: Tallies<K>, capacity: Positive) {
 
   limit = max(capacity, 2 * tallies.level())
   if tallies.totals.size <= limit { return }
-  var totals = tallies.totals.values()
-  split_at(edit totals, limit / 2, (a, b) => a > b)
-  cutoff = totals[limit / 2]
-  prove totals[limit / 2..].count(total => total > cutoff) == 0
-  prove totals.count(total => total > cutoff) <= limit / 2
+  cutoff = nth_lowest(tallies.totals.values(), tallies.totals.size - 1 - limit / 2)
   prove tallies.totals.values().count(total => total > cutoff) <= limit / 2
   tallies.forget(cutoff)
 }

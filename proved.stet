@@ -51,6 +51,7 @@ fn use_key<K: Key + Copy + Owned>(scale: Scale, key: K, amount: Int, at: Moment)
   _ = (
     tallies.level(),
     tallies.next(),
+    tallies.cheapest_plan(),
     tallies.reached_at(),
     sketch.level(),
     sketch.reached_at(),

@@ -1,24 +1,28 @@
-// Finds the lowest or highest few of a list, in time in proportion to its size.
+// Finds a number by its place in a list's order, in time in proportion to the list's size.
 
 import sorted
 
-// Whether nothing ahead of position `n` belongs after it, and nothing after it belongs ahead.
-pub spec fn is_split<T: Exact>(xs: [T], n: Int, before: fn(T, T) -> Bool) -> Bool {
-  0 <= n < xs.size
-    and (every x in xs[..n] { not before(xs[n], x) })
-    and every x in xs[n..] { not before(x, xs[n]) }
-}
+// Returns the number that a sort would put at position `n`.
+pub fn nth_lowest(take numbers: List<Int>, n: Int) -> Int {
+  require 0 <= n < numbers.size
 
-// Puts at position `n` the item that a sort would, with the earlier items ahead of it.
-pub fn split_at<T: Plain>(edit xs: List<T>, n: Int, before: fn(T, T) -> Bool) {
-  require 0 <= n < xs.size
+  claim (old numbers).has(result)
+  claim (old numbers).count(x => x < result) <= n < (old numbers).count(x => x <= result)
 
-  claim is_permutation(xs, old xs) and is_split(xs, n, before)
-
-  sorted.select_nth(edit xs, n, before)
+  sorted.select_nth(edit numbers, n, (a, b) => a < b)
 
   // The library doesn't claim the order of its answer. So that no proof has to trust it, an answer
   // that's out of order is sorted.
-  is_in_order = xs[..n].all(x => not before(xs[n], x)) and xs[n..].all(x => not before(x, xs[n]))
-  if not is_in_order { xs.sort_with(before) }
+  if not is_split(numbers, n) { numbers.sort() }
+  nth = numbers[n]
+  prove is_permutation(numbers, old numbers)
+  prove numbers[n..].count(x => x < nth) == 0
+  prove numbers[..n + 1].count(x => x <= nth) == n + 1
+  prove numbers.count(x => x < nth) <= n < numbers.count(x => x <= nth)
+  nth
+}
+
+fn is_split(numbers: [Int], n: Int) -> Bool {
+  nth = numbers[n]
+  numbers[..n].all(x => x <= nth) and numbers[n..].all(x => x >= nth)
 }

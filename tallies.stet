@@ -10,7 +10,7 @@ import ./levels {
   Goal, Overflow, count_toward, covers, goal_after, higher_totals_count_as_many, is_goal, is_level,
   is_progress, reaches,
 }
-import ./plans { Plan, cheapest }
+import ./plans { Plan, can_grow_into, cheapest, count_from, meets_its_goal }
 import ./scale { DifferentScales, Positive, Scale }
 
 // An increment can't be negative, since a level never falls.
@@ -230,7 +230,29 @@ pub fn Tallies.next(self) -> Goal? {
 
 // Returns the increments that reach the next level with the smallest sum, or none at the top of the
 // scale. It looks at every key.
-pub fn Tallies.cheapest_plan(self) -> Plan<K>? { cheapest(@totals, try @next()) }
+pub fn Tallies.cheapest_plan(self) -> Plan<K>? {
+  claim if result is some(plan) {
+    @next() == plan.goal and meets_its_goal(plan, @totals)
+  } else {
+    @next() is none
+  }
+
+  // However else the totals grow to that level, at least as much is added to them.
+  claim if result is some(plan) {
+    every later: Map<K, Int> {
+      if can_grow_into(@totals, later) and reaches(@scale, later.values(), plan.goal.level) {
+        later.values().sum() - @totals.values().sum() >= plan.cost
+      }
+    }
+  }
+
+  goal = try @next()
+  prove every totals: Map<K, Int> {
+    count_from(totals, goal.threshold) == count_toward(@scale, totals.values(), goal.level)
+  }
+
+  cheapest(@totals, goal)
+}
 
 // Forgets the keys whose totals are at most `cutoff`, apart from those that hold up the level or
 // count toward the next. Only a KeyedSketch does this.

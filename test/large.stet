@@ -81,4 +81,8 @@ fn main() {
   )
   keyed("spread evenly", List.filled_by(count, _ => (rng.below(50_000), 1)))
   keyed("each to a new key", List.filled_by(count, at => (at, at)))
+  keyed(
+    "that leave a million keys to top up",
+    List.filled_by(count, at => (at, count / 2 - at % 2 * rng.below(1000))),
+  )
 }
