@@ -1,8 +1,10 @@
 // The exact level of a stream of finished scores, such as the miles of each day's ride.
 
-import sorted
-import ./levels { Goal, count_toward, goal_after, is_goal, is_level, reaches }
+import ./levels {
+  Finished, Goal, count_by, count_toward, goal_after, is_goal, is_level, reaches, scores_of,
+}
 import ./scale { DifferentScales, Positive, Scale }
+import ./select { nth_lowest }
 
 // Its memory grows with the level, and not with the number of scores.
 pub type Scores {
@@ -10,8 +12,11 @@ pub type Scores {
   pool: Pool,
   // Every score that was ever added. Only proofs have this list.
   pub readonly seen: ProofOnly<List<Int>>,
+  // The same scores, with their times.
+  history: ProofOnly<List<Finished>>,
 }
-  claim @pool.above.size <= @pool.level
+  claim @pool.above.size <= @pool.level and @pool.tied.size <= @pool.level
+  claim @seen == scores_of(@history)
   claim reaches(@scale, @seen, @pool.level)
 
   // No score that counts toward a higher level has been discarded.
@@ -21,19 +26,33 @@ pub type Scores {
     }
   }
 
+  // Nor has its time, nor any time that could date this level.
+  claim every rank: Positive {
+    every date: Moment {
+      @pool.stands_for(rank, date, count_by(@scale, @history, rank, date))
+    }
+  }
+
 pub fn Scores.new(scale: Scale = Scale.standard()) -> Scores {
   claim result.seen.is_empty() and identical(result.scale, scale)
 
-  Scores { scale, pool: Pool { level: 0, above: Heap(), tied: Heap() }, seen: proof_only([]) }
+  Scores {
+    scale,
+    pool: Pool { level: 0, above: Heap(), tied: Heap() },
+    seen: proof_only([]),
+    history: proof_only([]),
+  }
 }
 
 // Adds a score that was finished at the time `at`. Scores may come in any order.
 pub fn Scores.add(edit self, score: Int, at: Moment) {
   claim @seen == old @seen + [score] and identical(@scale, old @scale)
+  claim @history == old @history + [Finished { score, at }]
   claim @level() >= (old self).level()
 
   @pool.offer(Kept { rank: @scale.rank(score), at })
   @seen = proof_only(@seen + [score])
+  @history = proof_only(@history + [Finished { score, at }])
 }
 
 // Adds all the scores that `other` has seen. A score that both have seen counts twice.
@@ -41,7 +60,9 @@ pub fn Scores.merge(edit self, other: Scores) fails DifferentScales {
   claim fails == (old @scale != other.scale)
   claim if fails { identical(self, old self) }
   claim if succeeds {
-    @seen == old @seen + other.seen and identical(@scale, old @scale)
+    @seen == old @seen + other.seen
+      and @history == old @history + other.history
+      and identical(@scale, old @scale)
   }
 
   claim if succeeds { @level() >= max((old self).level(), other.level()) }
@@ -49,6 +70,7 @@ pub fn Scores.merge(edit self, other: Scores) fails DifferentScales {
   if @scale != other.scale { fail DifferentScales {} }
   @pool.merge(other.pool)
   @seen = proof_only(@seen + other.seen)
+  @history = proof_only(@history + other.history)
 }
 
 pub fn Scores.level(self) -> Int {
@@ -60,11 +82,29 @@ pub fn Scores.level(self) -> Int {
 // Returns when the level was reached, or none at level 0. That's the time of the score that would
 // have completed it if all of them had come in order. It takes time in proportion to the level.
 pub fn Scores.reached_at(self) -> Moment? {
+  claim (result is none) == (@level() == 0)
+
+  // The scores up to a date reach the level from that moment on, and not before it.
+  claim if result is some(first) {
+    every date: Moment {
+      (count_by(@scale, @history, @level(), date) >= @level()) == (date >= first)
+    }
+  }
+
   if @pool.level == 0 { return none }
-  var times = @pool.above.unordered().map(kept => kept.at)
-  times.extend(@pool.tied.unordered())
-  sorted.select_nth(edit times, @pool.level - 1, (a, b) => a < b)
-  times[@pool.level - 1]
+  var times = @pool.above.unordered().map(kept => kept.at.micros())
+  times.extend(@pool.tied.unordered().map(at => at.micros()))
+  spec all = times
+  prove every date: Moment {
+    all.count(time => time <= date.micros()) == @pool.held_by(@pool.level, date)
+  }
+
+  micros = nth_lowest(times, @pool.level - 1)
+  prove every date: Moment {
+    (all.count(time => time <= date.micros()) >= @pool.level) == (date.micros() >= micros)
+  }
+
+  Moment.checked_from_micros(micros) else panic("it came from a Moment")
 }
 
 // Returns what the next level requires, or none at the top of the scale. A finished score can't be
@@ -90,13 +130,32 @@ type Pool {
   // They only serve to date the level.
   tied: Heap<Moment>,
 }
-  claim @level >= 0
-  claim is_heap(@above.items(), ranks_lower)
+  claim @level >= 0 and @tied.size <= @level
+  claim is_heap(@above.items(), ranks_lower) and is_heap(@tied.items(), is_later)
   claim every kept in @above.items() { kept.rank > @level }
 
 spec fn count_from(scores: [Kept], rank: Int) -> Int { scores.count(kept => kept.rank >= rank) }
 
 spec fn Pool.at_least(self, rank: Int) -> Int { count_from(@above.items(), rank) }
+
+spec fn count_from_by(scores: [Kept], rank: Int, date: Moment) -> Int {
+  scores.count(kept => kept.rank >= rank and kept.at <= date)
+}
+
+spec fn count_until(times: [Moment], date: Moment) -> Int { times.count(at => at <= date) }
+
+// How many of the scores that it holds have at least this rank, and were finished by a date.
+spec fn Pool.held_by(self, rank: Int, date: Moment) -> Int {
+  count_from_by(@above.items(), rank, date)
+    + if rank <= @level { count_until(@tied.items(), date) } else { 0 }
+}
+
+// Whether it holds as many as `count`. Below the level none matter, and at it only `level` do.
+spec fn Pool.stands_for(self, rank: Int, date: Moment, count: Int) -> Bool {
+  rank < @level
+    or @held_by(rank, date) == count
+    or (rank == @level and min(@held_by(rank, date), count) >= @level)
+}
 
 // Takes in one score, which raises the level by one at most.
 fn Pool.offer(edit self, kept: Kept) {
@@ -107,6 +166,16 @@ fn Pool.offer(edit self, kept: Kept) {
   claim every higher: Positive {
     if higher > @level {
       @at_least(higher) == (old self).at_least(higher) + Int(kept.rank >= higher)
+    }
+  }
+
+  claim every rank: Positive {
+    every date: Moment {
+      @stands_for(
+        rank,
+        date,
+        (old self).held_by(rank, date) + Int(kept.rank >= rank and kept.at <= date),
+      )
     }
   }
 
@@ -130,9 +199,15 @@ fn Pool.merge(edit self, other: Pool) {
     }
   }
 
+  claim every rank: Positive {
+    every date: Moment {
+      @stands_for(rank, date, (old self).held_by(rank, date) + other.held_by(rank, date))
+    }
+  }
+
   if other.level > @level { @rise_to(other.level) }
   if other.level == @level {
-    for at in other.tied.unordered() { keep_earliest(edit @tied, at, @level) }
+    keep_all_earliest(edit @tied, other.tied.unordered(), @level)
   }
 
   for done, kept in other.above.unordered() {
@@ -140,6 +215,19 @@ fn Pool.merge(edit self, other: Pool) {
       if higher > @level {
         @at_least(higher)
           == (old self).at_least(higher) + count_from(other.above.items()[..done], higher)
+      }
+    }
+
+    invariant @above.size <= @level and @level >= start
+    invariant every rank: Positive {
+      every date: Moment {
+        @stands_for(
+          rank,
+          date,
+          (old self).held_by(rank, date)
+            + count_from_by(other.above.items()[..done], rank, date)
+            + if rank <= other.level { count_until(other.tied.items(), date) } else { 0 },
+        )
       }
     }
 
@@ -156,8 +244,30 @@ fn Pool.rise_to(edit self, level: Int) {
     if higher > level { @at_least(higher) == (old self).at_least(higher) }
   }
 
+  claim every rank: Positive {
+    every date: Moment { @stands_for(rank, date, (old self).held_by(rank, date)) }
+  }
+
   @tied.clear()
   while @above.peek() is some(lowest) and lowest.rank <= level {
+    invariant @tied.size <= level and is_heap(@tied.items(), is_later)
+    invariant every higher: Positive {
+      every date: Moment {
+        if higher > level {
+          count_from_by(@above.items(), higher, date)
+            == count_from_by((old @above).items(), higher, date)
+        }
+      }
+    }
+
+    invariant every date: Moment {
+      count_until(@tied.items(), date) == min(
+        level,
+        count_from_by((old @above).items(), level, date)
+          - count_from_by(@above.items(), level, date),
+      )
+    }
+
     if lowest.rank == level { keep_earliest(edit @tied, lowest.at, level) }
     @above.pop(ranks_lower)
   }
@@ -167,9 +277,37 @@ fn Pool.rise_to(edit self, level: Int) {
 
 // Adds a time, and keeps only the `count` earliest.
 fn keep_earliest(edit times: Heap<Moment>, at: Moment, count: Int) {
+  proved require times.size <= count and is_heap(times.items(), is_later)
+
+  claim times.size <= count and is_heap(times.items(), is_later)
+  claim every date: Moment {
+    count_until(times.items(), date)
+      == min(count, count_until((old times).items(), date) + Int(at <= date))
+  }
+
   if times.size < count {
     times.push(at, is_later)
   } else if times.peek() is some(latest) and at < latest {
     times.replace_first(at, is_later)
+  }
+}
+
+fn keep_all_earliest(edit times: Heap<Moment>, more: [Moment], count: Int) {
+  proved require times.size <= count and is_heap(times.items(), is_later)
+
+  claim times.size <= count and is_heap(times.items(), is_later)
+  claim every date: Moment {
+    count_until(times.items(), date)
+      == min(count, count_until((old times).items(), date) + count_until(more, date))
+  }
+
+  for done, at in more {
+    invariant times.size <= count and is_heap(times.items(), is_later)
+    invariant every date: Moment {
+      count_until(times.items(), date)
+        == min(count, count_until((old times).items(), date) + count_until(more[..done], date))
+    }
+
+    keep_earliest(edit times, at, count)
   }
 }
