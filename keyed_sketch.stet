@@ -8,7 +8,7 @@ import ./increments {
   true_totals_reach_as_far, truly_reaches,
 }
 import ./levels {
-  Goal, Overflow, count_toward, covers, higher_totals_count_as_many, is_goal, is_level, is_progress,
+  Goal, Overflow, count_toward, covers, has_done, higher_totals_count_as_many, is_goal, is_level,
 }
 import ./scale { DifferentScales, Positive, Scale }
 import ./select { nth_lowest }
@@ -55,7 +55,12 @@ pub fn KeyedSketch.add(edit self, key: K, amount: Int, at: Moment)
 
   // Forgetting never undoes a step toward the goal.
   claim if succeeds and (old self).next() is some(goal) {
-    is_progress(goal, crosses(old @tallies.totals, key, amount, goal.threshold), @level(), @next())
+    has_done(
+      goal,
+      Int(crosses(old @tallies.totals, key, amount, goal.threshold)),
+      @level(),
+      @next(),
+    )
   }
 
   @tallies.add(key, amount, at)

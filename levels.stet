@@ -48,17 +48,17 @@ pub spec fn is_goal(scale: Scale, scores: [Int], level: Int, next: Goal?) -> Boo
   }
 }
 
-// Whether one change did to the goal just what it should. If it brought one more item to the
-// threshold, one fewer is missing, and the last one raises the level. Otherwise the goal stands.
-pub spec fn is_progress(goal: Goal, is_one_more: Bool, level: Int, next: Goal?) -> Bool {
-  if is_one_more and goal.missing == 1 {
+// Whether a level and its goal are what they should be after `more` items have come up to an
+// earlier goal's threshold. That many fewer are missing, and the last one raises the level.
+pub spec fn has_done(goal: Goal, more: Int, level: Int, next: Goal?) -> Bool {
+  if more == goal.missing {
     level == goal.level
   } else {
     level == goal.level - 1
       and next is some(rest)
       and rest.level == goal.level
       and rest.threshold == goal.threshold
-      and rest.missing == goal.missing - Int(is_one_more)
+      and rest.missing == goal.missing - more
   }
 }
 

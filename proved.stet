@@ -1,9 +1,9 @@
 // Laws that no single method can state. This file is only here for its proofs.
 
 import ./keyed_sketch { KeyedSketch }
-import ./levels { count_toward, is_level }
+import ./levels { Overflow, count_toward, has_done, is_level }
 import ./scale { Positive, Scale }
-import ./tallies { Tallies }
+import ./tallies { NegativeIncrement, Tallies }
 
 // The trackers' claims define a level by counting. This says that a full sort gives the same one:
 // with the best score first, the level is the last place whose score meets that place's threshold.
@@ -36,6 +36,43 @@ proof fn place_meets_if_enough_do(scale: Scale, sorted: [Int], place: Int) {
   claim scale.meets(sorted[place - 1], place) == (count_toward(scale, sorted, place) >= place)
 }
 
+// Making the increments that a plan lists raises the level by one. `unused` supplies the new keys.
+fn follow_plan<K: Key + Copy + Owned>(edit tallies: Tallies<K>, unused: [K], at: Moment)
+    fails NegativeIncrement | Overflow {
+  spec has_enough_keys = unused.size > (old tallies).level()
+    and unused.all_distinct(key => key)
+    and every key in unused { not (old tallies.totals).has(key) }
+
+  claim if has_enough_keys and (old tallies).next() is not none {
+    succeeds and tallies.level() == (old tallies).level() + 1
+  }
+
+  plan = tallies.cheapest_plan() else return
+  for done, top_up in plan.top_ups {
+    invariant has_done(plan.goal, done, tallies.level(), tallies.next())
+    invariant every later in done..plan.top_ups.size {
+      tallies.totals.get(plan.top_ups[later].key)
+        == (old tallies.totals).get(plan.top_ups[later].key)
+    }
+
+    invariant every key: K { tallies.totals.has(key) == (old tallies.totals).has(key) }
+
+    tallies.add(top_up.key, top_up.amount, at)
+  }
+
+  for done in 0..plan.new_keys {
+    invariant if has_enough_keys {
+      has_done(plan.goal, plan.top_ups.size + done, tallies.level(), tallies.next())
+    }
+
+    invariant if has_enough_keys {
+      every later in done..unused.size { not tallies.totals.has(unused[later]) }
+    }
+
+    tallies.add(unused[done], max(plan.goal.threshold, 0), at)
+  }
+}
+
 // Generic code is proved for the types that it's used with, so this uses it with Int and Text keys.
 pub fn use_common_keys(scale: Scale, number: Int, name: Text, amount: Int, at: Moment) {
   use_key<Int>(scale, number, amount, at)
@@ -46,6 +83,7 @@ fn use_key<K: Key + Copy + Owned>(scale: Scale, key: K, amount: Int, at: Moment)
   var tallies = Tallies<K>.new(scale), sketch = KeyedSketch<K>.new(scale)
   tallies.add(key, amount, at)
   tallies.merge(tallies)
+  follow_plan(edit tallies, [key], at)
   sketch.add(key, amount, at)
   sketch.merge(sketch)
   _ = (

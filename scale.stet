@@ -63,6 +63,14 @@ pub fn Scale.listed(take thresholds: List<Int>) -> Scale fails FallingScale {
 
 // Lists the thresholds that a formula gives for the levels from 1 to `top_level`.
 pub fn Scale.tabulated(top_level: Size, threshold_of: fn(Int) -> Int) -> Scale fails FallingScale {
+  claim succeeds == every level in 1..top_level { threshold_of(level) <= threshold_of(level + 1) }
+  claim if succeeds {
+    every level: Positive {
+      result.exact_threshold(level)
+        == if level <= top_level { some(threshold_of(level)) } else { none }
+    }
+  }
+
   Scale.listed(List.filled_by(top_level, at => threshold_of(at + 1)))
 }
 

@@ -4,7 +4,7 @@
 import ./dates { Dates, is_dated_by_add, is_dated_by_merge }
 import ./ladder { Ladder }
 import ./levels {
-  Finished, Goal, Overflow, count_by, count_toward, goal_after, is_level, is_progress,
+  Finished, Goal, Overflow, count_by, count_toward, goal_after, has_done, is_level,
   reached_by_the_latest, reaches, scores_of, times_of,
 }
 import ./rounding { few_counters, is_round, round_down }
@@ -81,7 +81,7 @@ pub fn Sketch.add(edit self, score: Int, at: Moment) {
   claim @level() >= (old self).level()
   claim is_dated_by_add(old @dates, @dates)
   claim if (old self).next() is some(goal) {
-    is_progress(goal, score >= goal.threshold, @level(), @next())
+    has_done(goal, Int(score >= goal.threshold), @level(), @next())
   }
 
   rank = @scale.rank(score)

@@ -7,8 +7,8 @@ import ./increments {
 }
 import ./ladder { Ladder }
 import ./levels {
-  Goal, Overflow, count_toward, covers, goal_after, higher_totals_count_as_many, is_goal, is_level,
-  is_progress, reaches,
+  Goal, Overflow, count_toward, covers, goal_after, has_done, higher_totals_count_as_many, is_goal,
+  is_level, reaches,
 }
 import ./plans { Plan, can_grow_into, cheapest, count_from, meets_its_goal }
 import ./scale { DifferentScales, Positive, Scale }
@@ -74,7 +74,7 @@ pub fn Tallies.add(edit self, key: K, amount: Int, at: Moment) fails NegativeInc
   claim @level() >= (old self).level() and identical(@scale, old @scale)
   claim if (old self).is_exact() { @is_exact() }
   claim if succeeds and (old self).next() is some(goal) {
-    is_progress(goal, crosses(old @totals, key, amount, goal.threshold), @level(), @next())
+    has_done(goal, Int(crosses(old @totals, key, amount, goal.threshold)), @level(), @next())
   }
 
   claim if succeeds {
