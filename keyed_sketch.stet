@@ -12,7 +12,7 @@ import ./levels {
 }
 import ./scale { DifferentScales, Positive, Scale }
 import ./select { nth_lowest }
-import ./tallies { NegativeIncrement, Tallies, crosses }
+import ./tallies { NegativeIncrement, Tallies, crosses, keeps_or_drops }
 
 // Keeps at most `capacity` keys, or twice its level if that's more. It's exact until it has seen
 // more keys than that.
@@ -53,6 +53,15 @@ pub fn KeyedSketch.add(edit self, key: K, amount: Int, at: Moment)
     @tallies.is_exact()
   }
 
+  claim if succeeds {
+    every some_key: K {
+      @keeps_or_forgets(
+        some_key,
+        (old self).total(some_key) + if some_key == key { amount } else { 0 },
+      )
+    }
+  }
+
   // Forgetting never undoes a step toward the goal.
   claim if succeeds and (old self).next() is some(goal) {
     has_done(
@@ -86,6 +95,12 @@ pub fn KeyedSketch.merge(edit self, other: KeyedSketch<K>) fails DifferentScales
       and other.tallies.is_exact()
       and has_few_keys(@tallies.history, @capacity) {
     @tallies.is_exact()
+  }
+
+  claim if succeeds {
+    every key: K {
+      @keeps_or_forgets(key, (old self).total(key) + other.total(key))
+    }
   }
 
   claim if succeeds { @level() >= max((old self).level(), other.level()) }
@@ -154,9 +169,15 @@ pub fn KeyedSketch.next(self) -> Goal? {
   @tallies.next()
 }
 
+// Whether a key has this total, or was forgotten while it was short of the next level.
+spec fn KeyedSketch.keeps_or_forgets(self, key: K, total: Int) -> Bool {
+  @total(key) == total or (@total(key) == 0 and not @scale().meets(total, @level() + 1))
+}
+
 // If there are too many keys, forgets at least half of them.
 fn trim<K: Key + Copy + Owned>(edit tallies: Tallies<K>, capacity: Positive) {
   claim covers(old tallies.totals, tallies.totals)
+  claim keeps_or_drops(tallies.scale, old tallies.totals, tallies.totals, tallies.level())
   claim tallies.level() == (old tallies).level() and identical(tallies.scale, old tallies.scale)
   claim if (old tallies).totals.size <= max(capacity, 2 * (old tallies).level()) {
     identical(tallies, old tallies)

@@ -257,7 +257,7 @@ pub fn Tallies.cheapest_plan(self) -> Plan<K>? {
 // Forgets the keys whose totals are at most `cutoff`, apart from those that hold up the level or
 // count toward the next. Only a KeyedSketch does this.
 internal fn Tallies.forget(edit self, cutoff: Int) {
-  claim covers(old @totals, @totals)
+  claim covers(old @totals, @totals) and keeps_or_drops(@scale, old @totals, @totals, @level())
   claim @level() == (old self).level() and identical(@scale, old @scale)
   claim @next() == (old self).next()
   claim @totals.size <= max(@level(), (old @totals).values().count(total => total > cutoff))
@@ -267,6 +267,7 @@ internal fn Tallies.forget(edit self, cutoff: Int) {
   var surplus = @totals.count((_, total) => @scale.rank(total) >= level) - level
   for position in reverse 0..@totals.size {
     invariant position <= @totals.size and covers(old @totals, @totals)
+    invariant keeps_or_drops(@scale, old @totals, @totals, level)
     invariant every _, total in @totals { total >= 0 }
     invariant @totals.values().count(total => total > cutoff)
       == (old @totals).values().count(total => total > cutoff)
@@ -289,5 +290,17 @@ internal fn Tallies.forget(edit self, cutoff: Int) {
     if total > cutoff or rank > level or (rank == level and surplus == 0) { continue }
     if rank == level { surplus -= 1 }
     @totals.swap_remove(@totals.key_at(position))
+  }
+}
+
+// Whether each total is either kept whole, or dropped while it's short of the next level.
+internal spec fn keeps_or_drops<K: Key>(
+  scale: Scale,
+  totals: Map<K, Int>,
+  kept: Map<K, Int>,
+  level: Int,
+) -> Bool {
+  every key, total in totals {
+    if kept.has(key) { kept.get(key) == total } else { not scale.meets(total, level + 1) }
   }
 }
