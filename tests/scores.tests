@@ -24,6 +24,14 @@ test "the date is right when the newest ride comes first" {
   expect rides.level() == 2 and rides.reached_at() == day(5)
 }
 
+test "a date keeps its microseconds, also before 1970" {
+  at = day(each(-6_000_000, -1, 6_000_000)) + 1us
+  var scores = Scores.new()
+  scores.add(2, at)
+  scores.add(2, at - 1us)
+  expect scores.reached_at() == at
+}
+
 fn expect_model(scores: Scores, rule: Rule, stream: [Dated]) {
   all = stream.map(dated => dated.score)
   expect scores.level() == rule.level(all)

@@ -1,0 +1,30 @@
+// The defaults, which scales count as the same, and what each refusal says.
+
+import eddington {
+  DifferentPrecisions, DifferentScales, KeyedSketch, NegativeIncrement, Overflow, Scale, Scores,
+  Sketch, Tallies,
+}
+
+test "the defaults are those of the README" {
+  expect Scores.new().scale == Scale.standard() and Tallies<Int>.new().scale == Scale.standard()
+  expect Sketch.new().scale == Scale.standard() and Sketch.new().precision == 100
+  expect KeyedSketch<Int>.new().scale() == Scale.standard()
+  expect KeyedSketch<Int>.new().capacity == 10_000
+}
+
+test "a merge needs scales of the same kind with the same numbers" {
+  var standard = Scores.new(), listed = Scores.new(Scale.listed([1, 4, 9]))
+  expect standard.merge(Scores.new(Scale.linear(1, 1))) succeeds
+  expect listed.merge(Scores.new(Scale.tabulated(3, n => n * n))) succeeds
+
+  other = Scores.new(
+    each(Scale.linear(1, 2), Scale.linear(2, 1), Scale.squares(), Scale.listed([1, 4, 8]))
+  )
+  expect standard.merge(other) fails DifferentScales {}
+  expect listed.merge(other) fails DifferentScales {}
+}
+
+expect "{DifferentScales {}}" == "the trackers have different scales"
+expect "{DifferentPrecisions {}}" == "the sketches have different precisions"
+expect "{NegativeIncrement { amount: -3 }}" == "the increment -3 is negative"
+expect "{Overflow {}}" == "a total would be too large for an Int"
