@@ -103,18 +103,7 @@ pub proof fn true_totals_add_up<K: Key>(
       sums.get(increment.key) is some(total)
         and total >= min(true_total(our_history + their_history, increment.key), Int.max_value())
     }
-  } by {
-    has_true_total(ours, our_history, increment.key)
-    has_true_total(theirs, their_history, increment.key)
   }
-}
-
-proof fn has_true_total<K: Key>(totals: Map<K, Int>, history: [Increment<K>], key: K) {
-  require has_true_totals(totals, history), every _, total in totals { total >= 0 }
-
-  claim (totals.get(key) else 0) >= min(true_total(history, key), Int.max_value())
-
-  if not was_added(history, key) { prove true_total(history, key) == 0 }
 }
 
 pub proof fn true_totals_reach_as_far<K: Key>(
@@ -147,10 +136,6 @@ pub proof fn reached_by_the_latest<K: Key>(
   claim if is_latest(times_of(history), date) { is_reached_by(scale, history, level, date) }
 
   true_totals_reach_as_far(scale, history, kept, level)
-  if is_latest(times_of(history), date) and date is some(latest) {
-    prove every increment in history { increment.at <= latest }
-    prove identical(until(history, latest), history)
-  }
 }
 
 // A date stays safe when there are more increments, before it or after it.
@@ -168,8 +153,6 @@ pub proof fn stays_reached<K: Key>(
   claim is_reached_by(scale, more + history, level, date)
 
   if date is some(at) {
-    prove identical(until(history + more, at), until(history, at) + until(more, at))
-    prove identical(until(more + history, at), until(more, at) + until(history, at))
     more_reach_as_far(scale, until(history, at), until(more, at), level)
   }
 }
@@ -183,13 +166,4 @@ proof fn more_reach_as_far<K: Key>(
   require truly_reaches(scale, history, level), every increment in more { increment.amount >= 0 }
 
   claim truly_reaches(scale, history + more, level) and truly_reaches(scale, more + history, level)
-
-  prove every key: K { true_total(more, key) >= 0 }
-  prove every totals: Map<K, Int> {
-    if has_true_totals(totals, history + more) { has_true_totals(totals, history) }
-  }
-
-  prove every totals: Map<K, Int> {
-    if has_true_totals(totals, more + history) { has_true_totals(totals, history) }
-  }
 }

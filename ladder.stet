@@ -127,8 +127,10 @@ fn highest_level(counts: Map<Int, Int>, start: Int, items: Int) -> Int {
 
   var low = start, high = max(start, items)
   while low < high {
-    // The level `low` has been reached, and the one after `high` hasn't.
+    // The level `low` has been reached.
     invariant low == start or (low > start and sum_from(counts, low) >= low)
+
+    // The one after `high` hasn't.
     invariant low <= high and sum_from(counts, high + 1) <= high
 
     middle = high - (high - low) / 2

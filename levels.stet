@@ -81,11 +81,6 @@ pub proof fn reached_by_the_latest(scale: Scale, history: [Finished], level: Int
   claim if is_latest(times_of(history), date) and date is some(latest) {
     count_by(scale, history, level, latest) >= level
   }
-
-  if is_latest(times_of(history), date) and date is some(latest) {
-    prove every finished in history { finished.at <= latest }
-    prove count_by(scale, history, level, latest) == count_toward(scale, scores_of(history), level)
-  }
 }
 
 // Whether `larger` has every key of `smaller`, with a total that's at least as high.

@@ -72,8 +72,6 @@ internal fn cheapest<K: Key + Copy + Owned>(totals: Map<K, Int>, goal: Goal) -> 
 
   prove new_keys == 0 or price == max(goal.threshold, 0)
   prove cost == price * new_keys + top_ups.sum(top_up => top_up.amount)
-  prove totals.values().sum(total => saving(goal.threshold - total, price))
-    == price * (count_from(totals, goal.threshold) + goal.missing) - cost
   prove every later: Map<K, Int> {
     if can_grow_into(totals, later)
         and count_from(later, goal.threshold) >= count_from(totals, goal.threshold) + goal.missing {
@@ -113,10 +111,7 @@ fn dearest_top_up<K: Key>(totals: Map<K, Int>, goal: Goal) -> Int {
   }
 
   if shortfalls.size < goal.missing { return max(goal.threshold, 0) }
-  spec all = shortfalls
-  price = nth_lowest(shortfalls, goal.missing - 1)
-  prove all.count(shortfall => shortfall <= price - 1) < goal.missing
-  price
+  nth_lowest(shortfalls, goal.missing - 1)
 }
 
 // Tops up every key that costs less than `price`, and the oldest of those that cost just that.
@@ -132,9 +127,9 @@ fn top_ups_within<K: Key + Copy + Owned>(
   claim result.size == min(goal.missing, count_within(totals.values(), goal.threshold, price))
   claim takes_every_saving(result, totals.values(), goal.threshold, price)
 
+  // How many of the keys that cost just the price are still wanted.
   var room = goal.missing
     - totals.count((_, total) => total < goal.threshold and goal.threshold - total < price)
-  prove room == goal.missing - count_within(totals.values(), goal.threshold, price - 1)
   spec first_room = room
   var top_ups = List<TopUp<K>>()
   for position in 0..totals.size {
@@ -146,6 +141,8 @@ fn top_ups_within<K: Key + Copy + Owned>(
       and top_ups.size <= count_within(totals.values()[..position], goal.threshold, price)
     invariant room == 0
       or top_ups.size == count_within(totals.values()[..position], goal.threshold, price)
+
+    // A key is only passed over if it would save nothing.
     invariant takes_every_saving(top_ups, totals.values()[..position], goal.threshold, price)
 
     total = totals.value_at(position)

@@ -18,8 +18,6 @@ pub fn round_down(rank: Positive, precision: Positive) -> Int {
     spec bits += 1
   }
 
-  prove rank / step < 2 * precision
-  prove rank - rank % step == (rank / step) * (1 << bits)
   proof doubles_are_round(rank / step, bits, precision)
   rank - rank % step
 }

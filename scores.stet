@@ -218,7 +218,6 @@ fn Pool.merge(edit self, other: Pool) {
       }
     }
 
-    invariant @above.size <= @level and @level >= start
     invariant every rank: Positive {
       every date: Moment {
         @stands_for(
@@ -301,13 +300,5 @@ fn keep_all_earliest(edit times: Heap<Moment>, more: [Moment], count: Int) {
       == min(count, count_until((old times).items(), date) + count_until(more, date))
   }
 
-  for done, at in more {
-    invariant times.size <= count and is_heap(times.items(), is_later)
-    invariant every date: Moment {
-      count_until(times.items(), date)
-        == min(count, count_until((old times).items(), date) + count_until(more[..done], date))
-    }
-
-    keep_earliest(edit times, at, count)
-  }
+  for at in more { keep_earliest(edit times, at, count) }
 }

@@ -18,7 +18,6 @@ pub fn nth_lowest(take numbers: List<Int>, n: Int) -> Int {
   prove is_permutation(numbers, old numbers)
   prove numbers[n..].count(x => x < nth) == 0
   prove numbers[..n + 1].count(x => x <= nth) == n + 1
-  prove numbers.count(x => x < nth) <= n < numbers.count(x => x <= nth)
   nth
 }
 

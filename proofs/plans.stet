@@ -29,13 +29,7 @@ proof fn growth_costs_the_price<K: Key>(
     >= price * count_from(later, threshold)
       - totals.values().sum(total => saving(threshold - total, price))
 
-  prove every entry in totals.entry_list() {
-    any other in later.entry_list() { other.key == entry.key and other.value >= entry.value }
-  }
-
   rising_sum(totals.entry_list(), later.entry_list(), threshold, price)
-  unsaved_is(totals.entry_list(), threshold, price)
-  unsaved_is(later.entry_list(), threshold, price)
   savings_of_met_keys(later.values(), threshold, price)
 }
 
@@ -49,12 +43,6 @@ proof fn savings_of_met_keys(totals: [Int], threshold: Int, price: Int) {
 // What's left of each total after its saving. No increment lowers that.
 spec fn unsaved<K: Key>(entries: [MapEntry<K, Int>], threshold: Int, price: Int) -> Int {
   entries.sum(entry => entry.value - saving(threshold - entry.value, price))
-}
-
-proof fn unsaved_is<K: Key>(entries: [MapEntry<K, Int>], threshold: Int, price: Int) {
-  claim unsaved(entries, threshold, price)
-    == entries.map(entry => entry.value).sum()
-      - entries.map(entry => entry.value).sum(total => saving(threshold - total, price))
 }
 
 proof fn rising_sum<K: Key>(
