@@ -68,15 +68,39 @@ Level n takes n items that each reached the threshold of level n.
 The last two fail with `FallingScale` if a threshold is below the one before it. `threshold(level)` reads a scale, and `rank(score)` gives the highest level that a score counts toward.
 
 ## What's proved
+Levels:
 - The level of `Scores` and `Tallies` is the one that a full sort of all the scores or totals gives, also after merges.
 - `Tallies` adds each increment to its own key's total, and to no other.
 - No tracker's level falls. After a merge it's at least as high as each side's.
 - `Scores` never discards a score that counts toward a higher level.
-- The goal of `Scores` and `Tallies` says exactly how many items are missing, and is none only if no score could count toward the next level.
 - Neither sketch ever overstates the level, and `Sketch` is low by less than 1 part in `precision`, also after merges.
+- A `KeyedSketch` is exact while it has seen no more keys than its capacity. After a merge, that's the capacity of the one that's merged into, and both have to have been exact.
+- A `KeyedSketch` keeps a key's total whole or forgets all of it, and never forgets one that counts toward the next level.
+
+Dates:
+- `Scores` gives the first moment by which its scores reach its level, in whatever order they came, also after merges.
+- The other trackers never give a date by which the real scores or totals hadn't reached the level. It's always a time that they were given: the latest that they had seen when the level rose. After a merge, a level that one side had keeps that side's date, or the earlier one if both had it.
+
+The next level:
+- The goal of `Scores` and `Tallies` says exactly how many items are missing. Any tracker's goal is none only if no score could count toward the next level.
+- Each score that meets a `Sketch`'s goal leaves one fewer missing, and the last one raises the level. So does each key whose `total` in a `KeyedSketch` reaches the threshold, whatever else is added meanwhile.
+- A sketch's goal is always enough for the real level. But a `KeyedSketch` may not show a level that takes increments which it forgot.
+- Making a plan's increments raises the level by one, they add up to its `cost`, and no increments with a smaller sum would do.
+
+The rest:
+- Between calls, `Scores` keeps at most 2 × level entries, `Sketch` 64 × `precision` counters, and `KeyedSketch` `capacity` keys, or 2 × level if that's more.
+- Each scale has the thresholds in the table above, and a list or a formula is refused just when it falls.
 - A refused call changes nothing, and the exact trackers refuse only for the reasons above.
 
-The proofs cover calls that return, and keys of Int and Text. Some indexes, sums and internal conditions are checked at run time.
+The proofs cover calls that return, and keys of Int and Text. They don't rule out a panic or an endless loop, and say nothing of time or of bytes of memory.
+
+## What's checked at run time
+A precision, a capacity and a linear scale's numbers have to be at least 1. Some indexes, sums and internal conditions are checked too. Any of these panics if it fails.
 
 ## What's only tested
-The dates, the cheapest plan, the sketches' goals, the limits on memory, `Scale.tabulated`, and that a `KeyedSketch` is exact while its keys fit. Most are compared with a slow model that keeps and sorts everything. test/large.stet runs streams of two million scores through each tracker, and prints the times.
+- That `Tallies` gives the true date when increments come in order and without merges.
+- The order of a plan's top-ups, and that the oldest of the keys that tie is picked.
+- That the keys which a `KeyedSketch` forgets are those with the lowest totals, and that small increments to one key at a time get to its goal.
+- Which scales count as the same, which failure a refused call gives and what it says, and the defaults.
+
+Most are compared with a slow model that keeps and sorts everything, on short streams with many ties and on wide ones with hundreds of keys and amounts of every size. test/large.stet runs streams of two million scores through each tracker, checks the answers, and prints the times.
