@@ -1,4 +1,5 @@
 import random
+import sim
 
 test "the keys that are kept stay within the limit, even when totals tie" {
   capacity = each(1, 2, 9, 200)
@@ -33,6 +34,20 @@ test "a merge has the capacity of the sketch that's merged into" {
   expect large.capacity == 10 and large.tallies.totals.size == 10
   large.merge(sketch_with(2, 200, 1))
   expect large.tallies.totals.size <= 5
+}
+
+// A copy gets a table of the same size, so this counts the room that's spare too.
+fn bytes_of(sketch: KeyedSketch<Int>) -> Int {
+  var copies = List<KeyedSketch<Int>>()
+  sim.bytes_allocated(() => copies.push(sketch))
+}
+
+test "a small sketch stays small in memory when a large one is merged into it" {
+  capacity = each(2, 10, 300)
+  var small = sketch_with(capacity, 0, capacity)
+  when_full = bytes_of(small)
+  small.merge(sketch_with(20_000, 1000, 20_000))
+  expect bytes_of(small) <= when_full
 }
 
 test "keys are kept up to twice the level, if that's more than the capacity" {
