@@ -291,6 +291,9 @@ internal fn Tallies.forget(edit self, cutoff: Int) {
     if rank == level { surplus -= 1 }
     @totals.swap_remove(@totals.key_at(position))
   }
+
+  // A merge can bring in any number of keys.
+  @totals.shrink_to_fit()
 }
 
 // Whether each total is either kept whole, or dropped while it's short of the next level.
