@@ -14,6 +14,30 @@ test "busy keys outlast a crowd of keys that are seen once" {
   expect sketch.level() == 10 and sketch.reached_at() == day(99)
 }
 
+test "a total isn't forgotten while a lower one is kept" {
+  var sketch = KeyedSketch<Text>.new(Scale.linear(100, 100), 2)
+  for (key, amount) in [("a", 100), ("b", 199), ("c", 199)] { sketch.add(key, amount, day(1)) }
+  expect ["a", "b", "c"].map(key => sketch.total(key)).sorted() == [0, 0, 199]
+}
+
+test "one stray key doesn't wipe out the busy ones when their totals tie" {
+  var sketch = KeyedSketch<Int>.new(Scale.linear(100, 1), 100)
+  for key in 0..100 { sketch.add(key, 99, day(1)) }
+  sketch.add(-1, 1, day(2))
+  for key in 0..100 { sketch.add(key, 30, day(3)) }
+  expect sketch.level() == 30
+}
+
+test "keys that take turns still raise the level when there are too many of them" {
+  keys = each(101, 150)
+  var sketch = KeyedSketch<Int>.new(capacity: 100)
+  for round in 0..20 {
+    for key in 0..keys { sketch.add(key, 1, day(round)) }
+  }
+
+  expect sketch.level() == 20
+}
+
 test "a key that's forgotten starts again, which can cost a level" {
   var sketch = KeyedSketch<Text>.new(capacity: 2)
   for (key, amount) in [("a", 9), ("b", 1), ("c", 1), ("b", 1)] { sketch.add(key, amount, day(1)) }
