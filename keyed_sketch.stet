@@ -169,9 +169,14 @@ pub fn KeyedSketch.next(self) -> Goal? {
   @tallies.next()
 }
 
-// Whether a key has this total, or was forgotten while it was short of the next level.
+// Whether a key has this total, or was forgotten. That takes being short of the next level, and
+// being crowded out by half the capacity, none of them with a lower total.
 spec fn KeyedSketch.keeps_or_forgets(self, key: K, total: Int) -> Bool {
-  @total(key) == total or (@total(key) == 0 and not @scale().meets(total, @level() + 1))
+  @total(key) == total
+    or (@total(key) == 0
+      and not @scale().meets(total, @level() + 1)
+      and @tallies.totals.size >= @capacity / 2
+      and every _, kept in @tallies.totals { kept >= total })
 }
 
 // If there are too many keys, forgets at least half of them.
