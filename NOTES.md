@@ -24,6 +24,7 @@
 - A merge needs scales of the same kind with the same numbers. `standard()` is `linear(1, 1)`, and a tabulated scale is a listed one.
 - Keyed sketches of different capacities can be merged, and the result has the capacity of the one that's merged into.
 - A `KeyedSketch` can forget a key that's partway to the goal's threshold, so many small increments spread over many keys may never get there. It never forgets one that has reached it.
+- Keys that tie for a `KeyedSketch`'s last places draw lots. The seed is fixed, so the same calls always give the same answers.
 - A `KeyedSketch` only refuses an overflow of the totals that it has kept.
 - The date of `Scores` moves earlier if older scores arrive that would have reached the level sooner.
 - The other trackers date a new level by the latest time that they've seen, so one time that's far in the future dates every later level. After a merge, a level that one side had keeps that side's date, or the earlier one if both had it.

@@ -39,7 +39,7 @@ demo/main.stet is a longer example, with dates, a merge and a sketch.
 
 Scores and amounts are Ints, and `at` is a Moment. For fractions, count in a smaller unit: with hundredths of a mile, use `Scale.linear(100, 100)`.
 
-A `KeyedSketch` forgets its lowest totals, and has no bound on how low it may be. It does well when some keys are much busier than the rest, and badly when all are alike. Its `total(key)` is what a key has been given since it was last forgotten, and its level and goal go by that. Give it a capacity many times the level that you expect.
+When a `KeyedSketch` has too many keys, it keeps the half with the highest totals and forgets the rest. There's no bound on how low its level may be. It does well when some keys are much busier than the rest, and badly when each key is forgotten before its next increment. Its `total(key)` is what a key has been given since it was last forgotten, and its level and goal go by that. Give it a capacity many times the level that you expect.
 
 | Every tracker has | What it does |
 |-|-|
@@ -75,7 +75,7 @@ Levels:
 - `Scores` never discards a score that counts toward a higher level.
 - Neither sketch ever overstates the level, and `Sketch` is low by less than 1 part in `precision`, also after merges.
 - A `KeyedSketch` is exact while it has seen no more keys than its capacity. After a merge, that's the capacity of the one that's merged into, and both have to have been exact.
-- A `KeyedSketch` keeps a key's total whole or forgets all of it, and never forgets one that counts toward the next level.
+- A `KeyedSketch` keeps a key's total whole or forgets all of it, and never forgets one that counts toward the next level. When it forgets a key, it keeps at least half its capacity (rounded down) of other keys, and none of them has a lower total.
 
 Dates:
 - `Scores` gives the first moment by which its scores reach its level, in whatever order they came, also after merges.
@@ -100,7 +100,7 @@ A precision, a capacity and a linear scale's numbers have to be at least 1. Some
 ## What's only tested
 - That `Tallies` gives the true date when increments come in order and without merges.
 - The order of a plan's top-ups, and that the oldest of the keys that tie is picked.
-- That the keys which a `KeyedSketch` forgets are those with the lowest totals, and that small increments to one key at a time get to its goal.
+- That a `KeyedSketch` treats keys that tie alike, that it frees the memory of those it forgets, and that small increments to one key at a time get to its goal.
 - Which scales count as the same, which failure a refused call gives and what it says, and the defaults.
 
 Most are compared with a slow model that keeps and sorts everything, on short streams with many ties and on wide ones with hundreds of keys and amounts of every size. test/large.stet runs streams of two million scores through each tracker, checks the answers, and prints the times.

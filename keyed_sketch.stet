@@ -2,21 +2,26 @@
 // the half with the lowest totals. A key that comes back starts again from 0, so no total is ever
 // too high, and nor is the level.
 
+import random { Rng }
 import ./dates { is_dated_by_add, is_dated_by_merge }
 import ./increments {
   Increment, few_keys_make_few_totals, has_few_keys, has_true_totals, is_reached_by, true_total,
   true_totals_reach_as_far, truly_reaches,
 }
 import ./levels {
-  Goal, Overflow, count_toward, covers, has_done, higher_totals_count_as_many, is_goal, is_level,
+  Goal, Overflow, count_toward, has_done, higher_totals_count_as_many, is_goal, is_level,
 }
 import ./scale { DifferentScales, Positive, Scale }
-import ./select { nth_lowest }
-import ./tallies { NegativeIncrement, Tallies, crosses, keeps_or_drops }
+import ./tallies { NegativeIncrement, Tallies, crosses }
 
 // Keeps at most `capacity` keys, or twice its level if that's more. It's exact until it has seen
 // more keys than that.
-pub type KeyedSketch<K: Key + Copy + Owned> { pub readonly capacity: Positive, tallies: Tallies<K> }
+pub type KeyedSketch<K: Key + Copy + Owned> {
+  pub readonly capacity: Positive,
+  tallies: Tallies<K>,
+  // Breaks ties. Its seed is fixed, so the same calls always give the same answers.
+  lots: Rng,
+}
   claim @tallies.totals.size <= max(@capacity, 2 * @tallies.level())
 
 pub fn KeyedSketch.new(
@@ -27,7 +32,7 @@ pub fn KeyedSketch.new(
     and identical(result.scale(), scale)
     and result.capacity == capacity
 
-  KeyedSketch { capacity, tallies: Tallies<K>.new(scale) }
+  KeyedSketch { capacity, tallies: Tallies<K>.new(scale), lots: random.new(0) }
 }
 
 pub fn KeyedSketch.scale(self) -> Scale { @tallies.scale }
@@ -74,7 +79,7 @@ pub fn KeyedSketch.add(edit self, key: K, amount: Int, at: Moment)
 
   @tallies.add(key, amount, at)
   proof few_keys_make_few_totals(@tallies.history, @tallies.totals, @capacity)
-  trim(edit @tallies, @capacity)
+  trim(edit @tallies, @capacity, edit @lots)
 }
 
 // Adds the totals that `other` has kept. This sketch's capacity applies to the result.
@@ -108,7 +113,7 @@ pub fn KeyedSketch.merge(edit self, other: KeyedSketch<K>) fails DifferentScales
 
   @tallies.merge(other.tallies)
   proof few_keys_make_few_totals(@tallies.history, @tallies.totals, @capacity)
-  trim(edit @tallies, @capacity)
+  trim(edit @tallies, @capacity, edit @lots)
 }
 
 // Returns what a key has been given since the sketch last forgot it, which is what counts toward
@@ -179,23 +184,8 @@ spec fn KeyedSketch.keeps_or_forgets(self, key: K, total: Int) -> Bool {
       and every _, kept in @tallies.totals { kept >= total })
 }
 
-// If there are too many keys, forgets at least half of them.
-fn trim<K: Key + Copy + Owned>(edit tallies: Tallies<K>, capacity: Positive) {
-  claim covers(old tallies.totals, tallies.totals)
-  claim keeps_or_drops(tallies.scale, old tallies.totals, tallies.totals, tallies.level())
-  claim tallies.level() == (old tallies).level() and identical(tallies.scale, old tallies.scale)
-  claim if (old tallies).totals.size <= max(capacity, 2 * (old tallies).level()) {
-    identical(tallies, old tallies)
-  } else {
-    tallies.totals.size <= max(capacity / 2, tallies.level())
-  }
-
-  claim tallies.next() == (old tallies).next()
-  claim identical(tallies.dates, old tallies.dates) and tallies.history == old tallies.history
-
+// If there are more keys than the limit, keeps half as many as it allows.
+fn trim<K: Key + Copy + Owned>(edit tallies: Tallies<K>, capacity: Positive, edit lots: Rng) {
   limit = max(capacity, 2 * tallies.level())
-  if tallies.totals.size <= limit { return }
-  cutoff = nth_lowest(tallies.totals.values(), tallies.totals.size - 1 - limit / 2)
-  prove tallies.totals.values().count(total => total > cutoff) <= limit / 2
-  tallies.forget(cutoff)
+  if tallies.totals.size > limit { tallies.keep_highest(limit / 2, edit lots) }
 }

@@ -3,7 +3,7 @@
 part proofs/plans
 
 import ./levels { Goal, covers }
-import ./select { nth_lowest }
+import ./select { count_from, nth_lowest }
 
 pub data TopUp<K: Owned> { key: K, amount: Int }
 
@@ -42,10 +42,6 @@ pub spec fn are_top_ups<K: Key + Owned>(
 // Whether increments, to these keys or to new ones, could turn `totals` into `later`.
 pub spec fn can_grow_into<K: Key>(totals: Map<K, Int>, later: Map<K, Int>) -> Bool {
   covers(later, totals) and every _, total in later { total >= 0 }
-}
-
-pub spec fn count_from<K: Key>(totals: Map<K, Int>, threshold: Int) -> Int {
-  totals.values().count(total => total >= threshold)
 }
 
 // Tops up the keys that are nearest to the threshold. No total is negative, so a new key is never

@@ -1,5 +1,6 @@
 // The exact level of scores that grow by increments, such as the citations of each paper.
 
+import random { Rng }
 import ./dates { Dates, is_dated_by_add, is_dated_by_merge }
 import ./increments {
   Increment, has_true_totals, is_reached_by, is_within, reached_by_the_latest, stays_reached,
@@ -10,8 +11,9 @@ import ./levels {
   Goal, Overflow, count_toward, covers, goal_after, has_done, higher_totals_count_as_many, is_goal,
   is_level, reaches,
 }
-import ./plans { Plan, can_grow_into, cheapest, count_from, meets_its_goal }
+import ./plans { Plan, can_grow_into, cheapest, meets_its_goal }
 import ./scale { DifferentScales, Positive, Scale }
+import ./select { are_highest, count_from, highest }
 
 // An increment can't be negative, since a level never falls.
 pub data NegativeIncrement { amount: Int }
@@ -46,7 +48,7 @@ spec fn is_counted<K: Key>(scale: Scale, totals: Map<K, Int>, ladder: Ladder) ->
     }
 }
 
-// Whether it has the true total of every key that was ever added. Only `forget` changes that.
+// Whether it has the true total of every key that was ever added. Only `keep_highest` changes that.
 internal spec fn Tallies.is_exact(self) -> Bool { has_true_totals(@totals, @history) }
 
 pub fn Tallies.new(scale: Scale = Scale.standard()) -> Tallies<K> {
@@ -254,56 +256,44 @@ pub fn Tallies.cheapest_plan(self) -> Plan<K>? {
   cheapest(@totals, goal)
 }
 
-// Forgets the keys whose totals are at most `cutoff`, apart from those that hold up the level or
-// count toward the next. Only a KeyedSketch does this.
-internal fn Tallies.forget(edit self, cutoff: Int) {
-  claim covers(old @totals, @totals) and keeps_or_drops(@scale, old @totals, @totals, @level())
+// Forgets all but the `count` highest totals. That's enough to hold up the level, and for every key
+// that counts toward the next. Only a KeyedSketch does this.
+internal fn Tallies.keep_highest(edit self, count: Int, edit lots: Rng) {
+  require @level() <= count < @totals.size
+
+  claim @totals.size == count and are_highest(@totals, old @totals)
+  claim every key, total in old @totals {
+    @totals.has(key) or not @scale.meets(total, @level() + 1)
+  }
+
   claim @level() == (old self).level() and identical(@scale, old @scale)
   claim @next() == (old self).next()
-  claim @totals.size <= max(@level(), (old @totals).values().count(total => total > cutoff))
   claim identical(@dates, old @dates) and @history == old @history
 
-  level = @ladder.level
-  var surplus = @totals.count((_, total) => @scale.rank(total) >= level) - level
-  for position in reverse 0..@totals.size {
-    invariant position <= @totals.size and covers(old @totals, @totals)
-    invariant keeps_or_drops(@scale, old @totals, @totals, level)
-    invariant every _, total in @totals { total >= 0 }
-    invariant @totals.values().count(total => total > cutoff)
-      == (old @totals).values().count(total => total > cutoff)
-    invariant every total in @totals.values()[position..] {
-      total > cutoff
-        or @scale.meets(total, level + 1)
-        or (surplus == 0 and level > 0 and @scale.meets(total, level))
-    }
-
-    invariant surplus >= 0
-      and (level == 0 or count_toward(@scale, @totals.values(), level) == level + surplus)
-    invariant every higher: Positive {
-      if higher > level {
-        @ladder.at_least(higher) == count_toward(@scale, @totals.values(), higher)
-      }
-    }
-
-    total = @totals.value_at(position)
-    rank = @scale.rank(total)
-    if total > cutoff or rank > level or (rank == level and surplus == 0) { continue }
-    if rank == level { surplus -= 1 }
-    @totals.swap_remove(@totals.key_at(position))
+  // The Map is a new one, so it has no spare room from a large merge.
+  kept = highest(@totals, count, edit lots)
+  proof @ladder.ahead_is_the_most()
+  prove every level: Positive {
+    count_toward(@scale, kept.values(), level)
+      == min(count, count_toward(@scale, @totals.values(), level))
+  } by {
+    counts_from_its_threshold(@scale, kept, level)
+    counts_from_its_threshold(@scale, @totals, level)
   }
 
-  // A merge can bring in any number of keys.
-  @totals.shrink_to_fit()
+  proof counts_from_its_threshold(@scale, @totals, @ladder.level + 1)
+  prove every key, total in @totals {
+    kept.has(key) or not @scale.meets(total, @ladder.level + 1)
+  } by {
+    prove if @scale.meets(total, @ladder.level + 1) {
+      count_from(@totals, total) <= count_toward(@scale, @totals.values(), @ladder.level + 1)
+    }
+  }
+
+  @totals = kept
 }
 
-// Whether each total is either kept whole, or dropped while it's short of the next level.
-internal spec fn keeps_or_drops<K: Key>(
-  scale: Scale,
-  totals: Map<K, Int>,
-  kept: Map<K, Int>,
-  level: Int,
-) -> Bool {
-  every key, total in totals {
-    if kept.has(key) { kept.get(key) == total } else { not scale.meets(total, level + 1) }
-  }
+proof fn counts_from_its_threshold<K: Key>(scale: Scale, totals: Map<K, Int>, level: Int) {
+  claim count_toward(scale, totals.values(), level)
+    == if scale.exact_threshold(level) is some(bar) { count_from(totals, bar) } else { 0 }
 }

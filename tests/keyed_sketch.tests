@@ -38,6 +38,18 @@ test "keys that take turns still raise the level when there are too many of them
   expect sketch.level() == 20
 }
 
+test "busy keys that come late aren't shut out by old ones that tie with them" {
+  passing = each(30, 60, 90)
+  var sketch = KeyedSketch<Text>.new(capacity: 100)
+  for n in 0..100 { sketch.add("old {n}", 1, day(0)) }
+  for round in 0..50 {
+    for n in 0..5 { sketch.add("busy {n}", 1, day(round)) }
+    for n in 0..passing { sketch.add("passing {round} {n}", 1, day(round)) }
+  }
+
+  expect sketch.level() == 5
+}
+
 test "a key that's forgotten starts again, which can cost a level" {
   var sketch = KeyedSketch<Text>.new(capacity: 2)
   for (key, amount) in [("a", 9), ("b", 1), ("c", 1), ("b", 1)] { sketch.add(key, amount, day(1)) }
