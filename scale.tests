@@ -28,3 +28,8 @@ test "a score's rank is the last level whose threshold it meets" (score: Int) {
   if rank > 0 { expect scale.threshold(rank) is some(bar) and score >= bar }
   if scale.threshold(rank + 1) is some(bar) { expect score < bar }
 }
+
+test "a score that counts toward no level has a rank with no threshold" {
+  scale = Scale.linear(50, 10)
+  expect scale.threshold(scale.rank(49)) is none
+}
