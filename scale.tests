@@ -33,3 +33,8 @@ test "a score that counts toward no level has a rank with no threshold" {
   scale = Scale.linear(50, 10)
   expect scale.threshold(scale.rank(49)) is none
 }
+
+test "any level can be asked for, and has a threshold just if some score gets there" (level: Int) {
+  scale = each(Scale.standard(), Scale.linear(7, 3), Scale.squares(), Scale.listed([-2, 4, 4, 9]))
+  expect (scale.threshold(level) is not none) == (1 <= level <= scale.rank(Int.max_value()))
+}
