@@ -65,7 +65,7 @@ Level n takes n items that each reached the threshold of level n.
 | `Scale.listed([5, 10, 10, 42])` | Those four, so level 4 is the top |
 | `Scale.tabulated(1000, n => n * n * n)` | Your formula's, up to level 1000 |
 
-The last two fail with `FallingScale` if a threshold is below the one before it. `threshold(level)` reads a scale, and `rank(score)` gives the highest level that a score counts toward.
+The last two fail with `FallingScale` if a threshold is below the one before it. `threshold(level)` reads a scale, and is none at level 0 or past the top. `rank(score)` gives the highest level that a score counts toward, or 0.
 
 ## What's proved
 Levels:

@@ -74,12 +74,13 @@ pub fn Scale.tabulated(top_level: Size, threshold_of: fn(Int) -> Int) -> Scale f
   Scale.listed(List.filled_by(top_level, at => threshold_of(at + 1)))
 }
 
-// Returns none if the scale ends below this level, or if no Int is large enough to reach it.
-pub fn Scale.threshold(self, level: Positive) -> Int? {
+// Returns none below level 1, past the end of the scale, or if no Int is large enough to reach it.
+pub fn Scale.threshold(self, level: Int) -> Int? {
   claim every score: Int {
-    @meets(score, level) == (result is some(bar) and score >= bar)
+    (level >= 1 and @meets(score, level)) == (result is some(bar) and score >= bar)
   }
 
+  if level < 1 { return none }
   match @shape {
     :linear(first, step) => first.checked_add(try step.checked_mul(level - 1))
     :squares => level.checked_mul(level)
