@@ -28,8 +28,8 @@ fn is_split(numbers: [Int], n: Int) -> Bool {
 }
 
 // Returns the `count` entries with the highest totals. Those that tie for the last places draw
-// lots. If the oldest always won they would shut out later keys, and under any other fixed pattern,
-// some keys that take turns would never last until their next one.
+// lots. If the oldest always won they would shut out later keys, and a fixed pattern can fall in
+// step with keys that take turns, so that they never last until their next one.
 pub fn highest<K: Key + Copy + Owned>(
   totals: Map<K, Int>,
   count: Int,

@@ -277,18 +277,15 @@ internal fn Tallies.keep_highest(edit self, count: Int, edit lots: Rng) {
     count_toward(@scale, kept.values(), level)
       == min(count, count_toward(@scale, @totals.values(), level))
   } by {
+    // To count toward a level is to reach a threshold, which is what `highest` speaks of.
     counts_from_its_threshold(@scale, kept, level)
+
+    // The same goes for the totals that it was given.
     counts_from_its_threshold(@scale, @totals, level)
   }
 
+  // No more than `count` keys count toward the next level, so they're all among the highest.
   proof counts_from_its_threshold(@scale, @totals, @ladder.level + 1)
-  prove every key, total in @totals {
-    kept.has(key) or not @scale.meets(total, @ladder.level + 1)
-  } by {
-    prove if @scale.meets(total, @ladder.level + 1) {
-      count_from(@totals, total) <= count_toward(@scale, @totals.values(), @ladder.level + 1)
-    }
-  }
 
   @totals = kept
 }
