@@ -2,8 +2,8 @@
 
 ## Open questions
 - **Should rule 5 hold for the level that a `KeyedSketch` shows, once it has forgotten a key?** By the key's real total it doesn't. With capacity 2, after a+9, b+1 and c+1, the goal is one more key at 2. After b+1 the real level is 2, but the sketch has forgotten b's first 1, and shows 1. Showing 2 would take remembering every key, which is what `Tallies` does. So the goal goes by `KeyedSketch.total`, which says what the sketch has counted. Meeting it by those totals raises the level that's shown, and meeting it by the real totals raises the real level.
+- **Is a date that's far too late acceptable from the trackers that keep no history?** They use the latest time that they've seen, even that of a score which counts toward nothing. Give one `Tallies` a+5 on day 1, and another b+5 on day 2 and c+0 on day 900. Merged, they date level 2 at day 900, though it was reached on day 2. Likewise one mistyped year dates every later level. The true date would take a history of the increments. Keeping each key's last time would mend this example but not every one, and costs a Moment for each key. `Scores` gives the true date, whatever the order.
 - **Which stream is the approximate form for?** The spec doesn't say, so there's one for each: `Sketch` for finished scores, and `KeyedSketch` for increments.
-- **When was a level reached, if the input is merged or out of order?** For finished scores it's the true date, whatever the order. The other forms keep no history, so they give a time by which the level had certainly been reached.
 - **Does "any rising scale" include an endless formula of the user's own?** We took it not to, since such a formula can't be checked to rise, or compared before a merge. Straight lines and squares are endless, and any other scale is a list, as long as the user likes.
 
 ## Rules that must always hold

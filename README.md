@@ -50,7 +50,7 @@ When a `KeyedSketch` has too many keys, it keeps the half with the highest total
 
 `Tallies` also has `total(key)`, the Map `totals`, and `cheapest_plan()`. A `Plan` has the `top_ups` for keys that exist, how many `new_keys` are needed too, and the `cost` of it all.
 
-An `add` takes constant or logarithmic time, amortized. `Scores.reached_at` takes time in proportion to the level, and `cheapest_plan` to the number of keys.
+An `add` takes constant or logarithmic time, amortized. `Scores.reached_at` takes time in proportion to the level, and `cheapest_plan` to the number of keys. `Sketch.merge` goes through the counters of both sides, however small the other one is.
 
 A call that's refused changes nothing. `merge` fails with `DifferentScales` or `DifferentPrecisions`, a keyed `add` with `NegativeIncrement`, and either with `Overflow` if a total or a count would outgrow an Int.
 
@@ -75,7 +75,7 @@ Levels:
 - `Scores` never discards a score that counts toward a higher level.
 - Neither sketch ever overstates the level, and `Sketch` is low by less than 1 part in `precision`, also after merges.
 - A `KeyedSketch` is exact while it has seen no more keys than its capacity. After a merge, that's the capacity of the one that's merged into, and both have to have been exact.
-- A `KeyedSketch` keeps a key's total whole or forgets all of it, and never forgets one that counts toward the next level. When it forgets a key, it keeps at least half its capacity (rounded down) of other keys, and none of them has a lower total.
+- A `KeyedSketch` keeps a key's total whole or forgets all of it, and never forgets one that counts toward the next level. A total is only lost if at least half the capacity (rounded down) is kept, and none of it is lower.
 
 Dates:
 - `Scores` gives the first moment by which its scores reach its level, in whatever order they came, also after merges.
