@@ -10,6 +10,7 @@ import ./scale
 import ./scores
 import ./sketch
 import ./tallies
+import ./totals
 
 // The thresholds of the levels.
 pub type Scale = scale.Scale
@@ -32,5 +33,5 @@ pub type TopUp<K: Owned> = plans.TopUp<K>
 pub type FallingScale = scale.FallingScale
 pub type DifferentScales = scale.DifferentScales
 pub type DifferentPrecisions = sketch.DifferentPrecisions
-pub type NegativeIncrement = tallies.NegativeIncrement
+pub type NegativeIncrement = totals.NegativeIncrement
 pub type Overflow = levels.Overflow

@@ -4,6 +4,7 @@
 import ./dates { is_latest }
 import ./levels { higher_totals_count_as_many, reaches }
 import ./scale { Scale }
+import ./totals { is_sum }
 
 pub spec data Increment<K: Key> { key: K, amount: Int, at: Moment }
 
@@ -89,9 +90,11 @@ pub proof fn true_totals_add_up<K: Key>(
   sums: Map<K, Int>,
 ) {
   require (every _, total in ours { total >= 0 }) and every _, total in theirs { total >= 0 }
-  require every key: K {
-    sums.has(key) == (ours.has(key) or theirs.has(key))
-      and (sums.get(key) else 0) == (ours.get(key) else 0) + (theirs.get(key) else 0)
+  require every increment in our_history + their_history { increment.amount >= 0 }
+  require is_sum(sums, ours, theirs)
+
+  claim if is_within(ours, our_history) and is_within(theirs, their_history) {
+    is_within(sums, our_history + their_history)
   }
 
   claim if has_true_totals(ours, our_history) and has_true_totals(theirs, their_history) {

@@ -3,7 +3,8 @@
 import ./keyed_sketch { KeyedSketch }
 import ./levels { Overflow, count_toward, has_done, is_level }
 import ./scale { Positive, Scale }
-import ./tallies { NegativeIncrement, Tallies }
+import ./tallies { Tallies }
+import ./totals { NegativeIncrement }
 
 // The trackers' claims define a level by counting. This says that a full sort gives the same one:
 // with the best score first, the level is the last place whose score meets that place's threshold.
@@ -91,6 +92,7 @@ fn use_key<K: Key + Copy + Owned>(scale: Scale, key: K, amount: Int, at: Moment)
     tallies.next(),
     tallies.cheapest_plan(),
     tallies.reached_at(),
+    tallies.total(key),
     sketch.level(),
     sketch.reached_at(),
     sketch.next(),

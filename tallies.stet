@@ -1,26 +1,16 @@
 // The exact level of scores that grow by increments, such as the citations of each paper.
 
-import random { Rng }
 import ./dates { Dates, is_dated_by_add, is_dated_by_merge }
 import ./increments {
   Increment, has_true_totals, is_reached_by, is_within, reached_by_the_latest, stays_reached,
   times_of, true_totals_add_up,
 }
 import ./ladder { Ladder }
-import ./levels {
-  Goal, Overflow, count_toward, covers, goal_after, has_done, higher_totals_count_as_many, is_goal,
-  is_level, reaches,
-}
+import ./levels { Goal, Overflow, count_toward, goal_after, has_done, is_goal, is_level, reaches }
 import ./plans { Plan, can_grow_into, cheapest, meets_its_goal }
-import ./scale { DifferentScales, Positive, Scale }
-import ./select { are_highest, count_from, highest }
-
-// An increment can't be negative, since a level never falls.
-pub data NegativeIncrement { amount: Int }
-
-pub NegativeIncrement is Shown {
-  fn text(self) -> Text { "the increment {@amount} is negative" }
-}
+import ./scale { DifferentScales, Scale }
+import ./select { count_from }
+import ./totals { NegativeIncrement, credit, credit_all, crosses, is_counted }
 
 // Keeps a total for every key, since any of them may yet grow to matter.
 pub type Tallies<K: Key + Copy + Owned> {
@@ -28,28 +18,15 @@ pub type Tallies<K: Key + Copy + Owned> {
   // The keys are in the order in which they were first added.
   pub readonly totals: Map<K, Int>,
   ladder: Ladder,
-  internal readonly dates: Dates,
+  dates: Dates,
   // Every increment that was ever accepted. Only proofs have this list.
-  internal readonly history: ProofOnly<List<Increment<K>>>,
+  history: ProofOnly<List<Increment<K>>>,
 }
   claim is_counted(@scale, @totals, @ladder)
   claim (every increment in @history { increment.amount >= 0 }) and is_within(@totals, @history)
+  claim has_true_totals(@totals, @history)
   claim @dates.level == @ladder.level and @dates.times == times_of(@history)
   claim is_reached_by(@scale, @history, @ladder.level, @dates.reached_at)
-
-// Whether the totals reach the ladder's level, and it counts each one that's above that.
-spec fn is_counted<K: Key>(scale: Scale, totals: Map<K, Int>, ladder: Ladder) -> Bool {
-  (every _, total in totals { total >= 0 })
-    and reaches(scale, totals.values(), ladder.level)
-    and every higher: Positive {
-      if higher > ladder.level {
-        ladder.at_least(higher) == count_toward(scale, totals.values(), higher)
-      }
-    }
-}
-
-// Whether it has the true total of every key that was ever added. Only `keep_highest` changes that.
-internal spec fn Tallies.is_exact(self) -> Bool { has_true_totals(@totals, @history) }
 
 pub fn Tallies.new(scale: Scale = Scale.standard()) -> Tallies<K> {
   claim result.totals.is_empty() and result.history.is_empty() and identical(result.scale, scale)
@@ -74,7 +51,6 @@ pub fn Tallies.add(edit self, key: K, amount: Int, at: Moment) fails NegativeInc
   }
 
   claim @level() >= (old self).level() and identical(@scale, old @scale)
-  claim if (old self).is_exact() { @is_exact() }
   claim if succeeds and (old self).next() is some(goal) {
     has_done(goal, Int(crosses(old @totals, key, amount, goal.threshold)), @level(), @next())
   }
@@ -98,15 +74,6 @@ pub fn Tallies.add(edit self, key: K, amount: Int, at: Moment) fails NegativeInc
   proof reached_by_the_latest(@scale, @history, @totals, @ladder.level, @dates.reached_at)
 }
 
-// Whether an increment brings a key to a threshold that it hadn't reached.
-internal spec fn crosses<K: Key>(totals: Map<K, Int>, key: K, amount: Int, threshold: Int) -> Bool {
-  if totals.get(key) is some(total) {
-    total < threshold <= total + amount
-  } else {
-    threshold <= amount
-  }
-}
-
 // Adds each of `other`'s totals to the same key's total here. It takes time in proportion to the
 // number of keys in `other`, so merge the smaller tracker into the larger.
 pub fn Tallies.merge(edit self, other: Tallies<K>) fails DifferentScales | Overflow {
@@ -123,31 +90,13 @@ pub fn Tallies.merge(edit self, other: Tallies<K>) fails DifferentScales | Overf
 
   claim @level() >= (old self).level() and identical(@scale, old @scale)
   claim if succeeds { @level() >= other.level() }
-  claim if (old self).is_exact() and other.is_exact() { @is_exact() }
   claim if succeeds {
     @history == old @history + other.history and is_dated_by_merge(old @dates, other.dates, @dates)
   }
 
   if @scale != other.scale { fail DifferentScales {} }
 
-  // Every sum is checked first, so that a refused merge changes nothing.
-  if other.totals.any((key, amount) => @total(key).checked_add(amount) is none) { fail Overflow {} }
-  for key, amount in other.totals {
-    invariant is_counted(@scale, @totals, @ladder) and @ladder.level >= old @ladder.level
-    invariant if other.totals.is_empty() { @ladder.level == old @ladder.level }
-    invariant every some_key: K {
-      @totals.get(some_key)
-        == if other.totals.has(some_key) and not _rest.has(some_key) {
-          some((old self).total(some_key) + other.total(some_key))
-        } else {
-          (old @totals).get(some_key)
-        }
-    }
-
-    credit(@scale, edit @totals, edit @ladder, key, amount)
-  }
-
-  proof higher_totals_count_as_many(@scale, @totals, other.totals, other.ladder.level)
+  credit_all(@scale, edit @totals, edit @ladder, other.totals)
   proof true_totals_add_up(old @totals, @history, other.totals, other.history, @totals)
   spec history = @history + other.history
   prove is_reached_by(@scale, history, @dates.level, @dates.reached_at) by {
@@ -163,39 +112,6 @@ pub fn Tallies.merge(edit self, other: Tallies<K>) fails DifferentScales | Overf
   prove identical(@dates.times, times_of(history))
   proof reached_by_the_latest(@scale, history, @totals, @ladder.level, @dates.reached_at)
   @history = proof_only(history)
-}
-
-fn credit<K: Key + Copy + Owned>(
-  scale: Scale,
-  edit totals: Map<K, Int>,
-  edit ladder: Ladder,
-  key: K,
-  amount: Int,
-) fails Overflow {
-  require amount >= 0
-  proved require is_counted(scale, totals, ladder)
-
-  spec sum = ((old totals).get(key) else 0) + amount
-
-  claim fails == (sum > Int.max_value())
-  claim if fails {
-    identical(totals, old totals) and identical(ladder, old ladder)
-  } else {
-    totals.get(key) == sum
-  }
-
-  claim every other: K { other == key or totals.get(other) == (old totals).get(other) }
-
-  claim is_counted(scale, totals, ladder) and ladder.level >= old ladder.level
-
-  if edit totals.get(key) is some(total) {
-    before = total
-    total = before.checked_add(amount) else fail Overflow {}
-    ladder.lift(scale.rank(before), scale.rank(total))
-  } else {
-    totals.set(key, amount)
-    ladder.lift(0, scale.rank(amount))
-  }
 }
 
 // Returns a key's total, which is 0 if it has never been added.
@@ -254,43 +170,4 @@ pub fn Tallies.cheapest_plan(self) -> Plan<K>? {
   }
 
   cheapest(@totals, goal)
-}
-
-// Forgets all but the `count` highest totals. That's enough to hold up the level, and for every key
-// that counts toward the next. Only a KeyedSketch does this.
-internal fn Tallies.keep_highest(edit self, count: Int, edit lots: Rng) {
-  require @level() <= count < @totals.size
-
-  claim @totals.size == count and are_highest(@totals, old @totals)
-  claim every key, total in old @totals {
-    @totals.has(key) or not @scale.meets(total, @level() + 1)
-  }
-
-  claim @level() == (old self).level() and identical(@scale, old @scale)
-  claim @next() == (old self).next()
-  claim identical(@dates, old @dates) and @history == old @history
-
-  // The Map is a new one, so it has no spare room from a large merge.
-  kept = highest(@totals, count, edit lots)
-  proof @ladder.ahead_is_the_most()
-  prove every level: Positive {
-    count_toward(@scale, kept.values(), level)
-      == min(count, count_toward(@scale, @totals.values(), level))
-  } by {
-    // To count toward a level is to reach a threshold, which is what `highest` speaks of.
-    counts_from_its_threshold(@scale, kept, level)
-
-    // The same goes for the totals that it was given.
-    counts_from_its_threshold(@scale, @totals, level)
-  }
-
-  // No more than `count` keys count toward the next level, so they're all among the highest.
-  proof counts_from_its_threshold(@scale, @totals, @ladder.level + 1)
-
-  @totals = kept
-}
-
-proof fn counts_from_its_threshold<K: Key>(scale: Scale, totals: Map<K, Int>, level: Int) {
-  claim count_toward(scale, totals.values(), level)
-    == if scale.exact_threshold(level) is some(bar) { count_from(totals, bar) } else { 0 }
 }

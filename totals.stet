@@ -1,0 +1,126 @@
+// A total for each key, with the ladder that counts them. Both keyed trackers keep these.
+
+import ./ladder { Ladder }
+import ./levels { Overflow, count_toward, higher_totals_count_as_many, reaches }
+import ./scale { Positive, Scale }
+
+// An increment can't be negative, since a level never falls.
+pub data NegativeIncrement { amount: Int }
+
+pub NegativeIncrement is Shown {
+  fn text(self) -> Text { "the increment {@amount} is negative" }
+}
+
+// Whether the totals reach the ladder's level, and it counts each one that's above that.
+pub spec fn is_counted<K: Key>(scale: Scale, totals: Map<K, Int>, ladder: Ladder) -> Bool {
+  (every _, total in totals { total >= 0 })
+    and reaches(scale, totals.values(), ladder.level)
+    and every higher: Positive {
+      if higher > ladder.level {
+        ladder.at_least(higher) == count_toward(scale, totals.values(), higher)
+      }
+    }
+}
+
+// Whether an increment brings a key to a threshold that it hadn't reached.
+pub spec fn crosses<K: Key>(totals: Map<K, Int>, key: K, amount: Int, threshold: Int) -> Bool {
+  if totals.get(key) is some(total) {
+    total < threshold <= total + amount
+  } else {
+    threshold <= amount
+  }
+}
+
+// Adds to a key's total. A new key starts at 0.
+pub fn credit<K: Key + Copy + Owned>(
+  scale: Scale,
+  edit totals: Map<K, Int>,
+  edit ladder: Ladder,
+  key: K,
+  amount: Int,
+) fails Overflow {
+  require amount >= 0
+  proved require is_counted(scale, totals, ladder)
+
+  spec sum = ((old totals).get(key) else 0) + amount
+
+  claim fails == (sum > Int.max_value())
+  claim if fails {
+    identical(totals, old totals) and identical(ladder, old ladder)
+  } else {
+    totals.get(key) == sum
+  }
+
+  claim every other: K { other == key or totals.get(other) == (old totals).get(other) }
+
+  claim is_counted(scale, totals, ladder) and ladder.level >= old ladder.level
+
+  if edit totals.get(key) is some(total) {
+    before = total
+    total = before.checked_add(amount) else fail Overflow {}
+    ladder.lift(scale.rank(before), scale.rank(total))
+  } else {
+    totals.set(key, amount)
+    ladder.lift(0, scale.rank(amount))
+  }
+}
+
+// Whether `sums` has just the keys of both, each with the sum of its totals.
+pub spec fn is_sum<K: Key>(sums: Map<K, Int>, ours: Map<K, Int>, theirs: Map<K, Int>) -> Bool {
+  every key: K {
+    sums.has(key) == (ours.has(key) or theirs.has(key))
+      and (sums.get(key) else 0) == (ours.get(key) else 0) + (theirs.get(key) else 0)
+  }
+}
+
+// Adds each of `more` to the same key's total.
+pub fn credit_all<K: Key + Copy + Owned>(
+  scale: Scale,
+  edit totals: Map<K, Int>,
+  edit ladder: Ladder,
+  more: Map<K, Int>,
+) fails Overflow {
+  proved require is_counted(scale, totals, ladder) and every _, amount in more { amount >= 0 }
+
+  claim fails
+    == any key, amount in more { ((old totals).get(key) else 0) + amount > Int.max_value() }
+  claim if fails {
+    identical(totals, old totals) and identical(ladder, old ladder)
+  } else {
+    is_sum(totals, old totals, more)
+  }
+
+  claim is_counted(scale, totals, ladder) and ladder.level >= old ladder.level
+  claim every level: Positive {
+    if succeeds and reaches(scale, more.values(), level) { ladder.level >= level }
+  }
+
+  claim if more.is_empty() { ladder.level == old ladder.level }
+
+  // Every sum is checked first, so that a refusal changes nothing.
+  if more.any((key, amount) => (totals.get(key) else 0).checked_add(amount) is none) {
+    fail Overflow {}
+  }
+
+  for key, amount in more {
+    invariant is_counted(scale, totals, ladder) and ladder.level >= old ladder.level
+    invariant if more.is_empty() { ladder.level == old ladder.level }
+    invariant every some_key: K {
+      totals.get(some_key)
+        == if more.has(some_key) and not _rest.has(some_key) {
+          some(((old totals).get(some_key) else 0) + more[some_key])
+        } else {
+          (old totals).get(some_key)
+        }
+    }
+
+    credit(scale, edit totals, edit ladder, key, amount)
+  }
+
+  proof ladder.ahead_is_the_most()
+  prove every level: Positive {
+    if reaches(scale, more.values(), level) { ladder.level >= level }
+  } by {
+    higher_totals_count_as_many(scale, totals, more, level)
+  }
+}
