@@ -50,6 +50,21 @@ test "a small sketch stays small in memory when a large one is merged into it" {
   expect bytes_of(small) <= when_full
 }
 
+// The amounts are 0, so that the level doesn't raise the limit. The times are out of order.
+test "a sketch takes no more memory after a long stream than after a short one" {
+  keys = each(5, 1000)
+  var sketch = KeyedSketch<Int>.new(capacity: 10), rng = random.new(1), most = 0
+  for round in 0..30 {
+    for _ in 0..200 {
+      sketch.add(rng.below(keys), 0, Moment.from_seconds(rng.below(1000)))
+      if round == 0 { most = max(most, bytes_of(sketch)) }
+    }
+
+    if round % 10 == 9 { sketch.merge(sketch) }
+    expect bytes_of(sketch) <= most
+  }
+}
+
 test "keys are kept up to twice the level, if that's more than the capacity" {
   var sketch = KeyedSketch<Int>.new(capacity: 1)
   for key in 0..6 {
