@@ -66,6 +66,22 @@ pub spec fn is_reached_by<K: Key>(
   if date is some(at) { truly_reaches(scale, until(history, at), level) } else { level == 0 }
 }
 
+// Whether they had reached it from a date on, and not before. Level 0 has no date.
+pub spec fn is_first_reached_at<K: Key>(
+  scale: Scale,
+  history: [Increment<K>],
+  level: Int,
+  date: Moment?,
+) -> Bool {
+  if date is some(first) {
+    every at: Moment {
+      truly_reaches(scale, until(history, at), level) == (at >= first)
+    }
+  } else {
+    level == 0
+  }
+}
+
 pub proof fn few_keys_make_few_totals<K: Key>(
   history: [Increment<K>],
   kept: Map<K, Int>,

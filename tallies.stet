@@ -2,8 +2,8 @@
 
 import ./dates { Dates, is_dated_by_add, is_dated_by_merge }
 import ./increments {
-  Increment, has_true_totals, is_reached_by, is_within, reached_by_the_latest, stays_reached,
-  times_of, true_totals_add_up,
+  Increment, has_true_totals, is_first_reached_at, is_reached_by, is_within, reached_by_the_latest,
+  stays_reached, times_of, true_totals_add_up,
 }
 import ./ladder { Ladder }
 import ./levels { Goal, Overflow, count_toward, goal_after, has_done, is_goal, is_level, reaches }
@@ -131,7 +131,7 @@ pub fn Tallies.level(self) -> Int {
 // order of time. Otherwise it's a time by which the level had certainly been reached.
 pub fn Tallies.reached_at(self) -> Moment? {
   claim result == @dates.reached_at and (result is none) == (@level() == 0)
-  claim is_reached_by(@scale, @history, @level(), result)
+  claim is_first_reached_at(@scale, @history, @level(), result)
   claim if result is some(date) {
     any increment in @history { increment.at == date }
   }

@@ -1,9 +1,10 @@
-// The exact dates of the trackers that keep no history, as NOTES.md gives them.
+// The dates of trackers that add and merge in any order. An exact tally has the true date, and the
+// sketches, which keep no history, have the one that NOTES.md gives.
 
 import eddington { KeyedSketch, Sketch, Tallies }
-import ./model { Few, Rule, day }
+import ./model { Few, Increment, Rule, day, totals_of }
 
-// A tracker's level and date, with every time that it has seen.
+// A sketch's level and date, with every time that it has seen.
 data Diary { level: Int = 0, date: Moment? = none, times: List<Moment> = [] }
 
 fn Diary.add(edit self, at: Moment, level: Int) {
@@ -44,21 +45,27 @@ test "a sketch is dated by the rule" (rule: Rule, precision: Coarse, steps: Step
   }
 }
 
-test "tallies are dated by the rule" (rule: Rule, steps: Steps) {
-  var all = List.filled(3, Tallies<Int>.new(rule.scale())), diaries = List.filled(3, Diary {})
+test "tallies have the true date of all that they were given" (rule: Rule, steps: Steps) {
+  // The model's days are never negative, so they start this much before the trackers' do.
+  offset = 128
+  var all = List.filled(3, Tallies<Int>.new(rule.scale()))
+  var streams = List.filled(3, List<Increment>())
   for step in steps {
     match step {
       :add(to, key, amount, number) => {
         all[to].add(key, amount, day(number))
-        diaries[to].add(day(number), all[to].level())
+        streams[to].push(Increment { key, amount, day: u8(Int(number) + offset) })
       }
       :merge(to, from) => {
         all[to].merge(all[from])
-        diaries[to].merge(diaries[from], all[to].level())
+        streams[to].append(streams[from])
       }
     }
 
-    expect all.map(tallies => tallies.reached_at()) == diaries.map(diary => diary.date)
+    for which, stream in streams {
+      date = rule.totals_reached_at(stream, rule.level(totals_of(stream).values()))
+      expect all[which].reached_at() == date.map(at => at - 24h * offset)
+    }
   }
 }
 

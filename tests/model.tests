@@ -74,8 +74,8 @@ pub fn totals_of(stream: [Increment]) -> Map<Int, Int> {
 // The first day by whose end the totals so far had reached a level.
 pub fn Rule.totals_reached_at(self, stream: [Increment], level: Int) -> Moment? {
   if level == 0 { return none }
-  first = stream
-    .map(increment => increment.day)
+  first = Set.of(stream.map(increment => increment.day))
+    .keys()
     .sorted()
     .first_where(
       last => @level(totals_of(stream.filter(increment => increment.day <= last)).values()) >= level

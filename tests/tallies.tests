@@ -33,7 +33,7 @@ fn expect_model(tallies: Tallies<Int>, rule: Rule, stream: [Increment]) {
   expect tallies.totals == totals
   expect tallies.level() == rule.level(totals.values())
   expect tallies.next() == rule.goal(totals.values())
-  expect rule.is_safe_date(stream, tallies.level(), tallies.reached_at())
+  expect tallies.reached_at() == rule.totals_reached_at(stream, tallies.level())
 }
 
 test "tallies agree with a full sort" (rule: Rule, stream: List<Increment>) {

@@ -59,6 +59,9 @@ fn expect_model(tallies: Tallies<Int>, rule: Rule, events: [Event]) {
   expect tallies.level() == rule.level(totals.values())
   expect tallies.next() == rule.goal(totals.values())
   expect_safe_date(rule, events, tallies.level(), tallies.reached_at())
+  if tallies.reached_at() is some(date) {
+    expect rule.level(totals_by(events, date - 1us).values()) < tallies.level()
+  }
 
   expect tallies.cheapest_plan()?.goal == tallies.next()
   plan = tallies.cheapest_plan() else return
