@@ -33,11 +33,13 @@ demo/main.stet is a longer example, with dates, a merge and a sketch.
 | Tracker | Takes | Its level is | It keeps |
 |-|-|-|-|
 | `Scores.new(scale)` | `add(score, at)` | exact | at most 2 × level entries |
-| `Tallies<K>.new(scale)` | `add(key, amount, at)` | exact | a total for each key |
+| `Tallies<K>.new(scale)` | `add(key, amount, at)` | exact | every increment, and a total for each key |
 | `Sketch.new(scale, precision = 100)` | `add(score, at)` | low by less than 1 part in `precision` | at most 64 × `precision` counters |
 | `KeyedSketch<K>.new(scale, capacity = 10_000)` | `add(key, amount, at)` | exact while all keys fit, and then perhaps low | at most `capacity` keys, or 2 × level if that's more |
 
 Scores and amounts are Ints, and `at` is a Moment. For fractions, count in a smaller unit: with hundredths of a mile, use `Scale.linear(100, 100)`.
+
+`Tallies` takes memory for each increment, with a copy of its key, since its true date depends on them all. A merge takes time and memory for each one that it brings in. If you can't afford that, use a `KeyedSketch`.
 
 When a `KeyedSketch` has too many keys, it keeps the half with the highest totals and forgets the rest. There's no bound on how low its level may be. It does well when some keys are much busier than the rest, and badly when each key is forgotten before its next increment. Its `total(key)` is what a key has been given since it was last forgotten, and its level and goal go by that. Give it a capacity many times the level that you expect.
 
@@ -45,12 +47,14 @@ When a `KeyedSketch` has too many keys, it keeps the half with the highest total
 |-|-|
 | `level()` | Returns the level. |
 | `next()` | Returns a `Goal`: for `level`, `missing` more items have to reach `threshold`. It's none at the top of the scale. A sketch's goal is what it needs to show that level, so a key that a `KeyedSketch` forgot has to reach `threshold` again. |
-| `reached_at()` | Returns when the level was reached, or none at level 0. `Scores` gives the true time, in whatever order the scores came. `Tallies` does if they came in order and without merges. Otherwise it's a time by which the level had certainly been reached. |
+| `reached_at()` | Returns when the level was reached, or none at level 0. `Scores` and `Tallies` give the true time, however the input was ordered, split or merged, so it moves earlier if older input arrives that reaches the level sooner. A sketch's date is never early, but may be late. |
 | `merge(other)` | Adds all that another tracker of the same type has seen. The totals of a key that both have are added up. |
+
+**A sketch's date can be very late after a merge, or after input that's out of order.** A sketch dates a new level by the latest time that it has seen, even that of a score which counts toward nothing. So one mistyped year dates every later level.
 
 `Tallies` also has `total(key)`, the Map `totals`, and `cheapest_plan()`. A `Plan` has the `top_ups` for keys that exist, how many `new_keys` are needed too, and the `cost` of it all.
 
-An `add` takes constant or logarithmic time, amortized. `Scores.reached_at` takes time in proportion to the level, and `cheapest_plan` to the number of keys. `Sketch.merge` goes through the counters of both sides, however small the other one is.
+An `add` takes constant or logarithmic time, amortized. `Scores.reached_at` takes time in proportion to the level, and `cheapest_plan` to the number of keys. `Tallies.reached_at` answers at once as long as the increments have come in order of time (ties are fine), with no merge. Otherwise each call sorts a copy of them all, so ask once, after a batch. `Sketch.merge` goes through the counters of both sides, however small the other one is.
 
 A call that's refused changes nothing. `merge` fails with `DifferentScales` or `DifferentPrecisions`, a keyed `add` with `NegativeIncrement`, and either with `Overflow` if a total or a count would outgrow an Int.
 
@@ -79,7 +83,8 @@ Levels:
 
 Dates:
 - `Scores` gives the first moment by which its scores reach its level, in whatever order they came, also after merges.
-- The other trackers never give a date by which the real scores or totals hadn't reached the level. It's always a time that they were given: the latest that they had seen when the level rose. After a merge, a level that one side had keeps that side's date, or the earlier one if both had it.
+- `Tallies` gives the first moment by which its increments reach its level, counting each one at or before that moment, in whatever order they came, also after merges. A key counts from its earliest increment, even one of 0.
+- The sketches never give a date by which the real scores or totals hadn't reached the level. It's always a time that they were given: the latest that they had seen when the level rose. After a merge, a level that one side had keeps that side's date, or the earlier one if both had it.
 
 The next level:
 - The goal of `Scores` and `Tallies` says exactly how many items are missing. Any tracker's goal is none only if no score could count toward the next level.
@@ -98,9 +103,9 @@ The proofs cover calls that return, and keys of Int and Text. They don't rule ou
 A precision, a capacity and a linear scale's numbers have to be at least 1. Some indexes, sums and internal conditions are checked too. Any of these panics if it fails.
 
 ## What's only tested
-- That `Tallies` gives the true date when increments come in order and without merges.
+- That `Tallies` dates input in order without a sort, and that a `KeyedSketch`'s memory doesn't grow with its stream.
 - The order of a plan's top-ups, and that the oldest of the keys that tie is picked.
 - That a `KeyedSketch` treats keys that tie alike, that it frees the memory of those it forgets, and that small increments to one key at a time get to its goal.
 - Which scales count as the same, which failure a refused call gives and what it says, and the defaults.
 
-Most are compared with a slow model that keeps and sorts everything, on short streams with many ties and on wide ones with hundreds of keys and amounts of every size. test/large.stet runs streams of two million scores through each tracker, checks the answers, and prints the times.
+Most are compared with a slow model that keeps and sorts everything, on short streams with many ties and on wide ones with hundreds of keys and amounts of every size. test/large.stet runs streams of two million scores through each tracker, checks the answers, and prints the times. test/long_history.stet dates two million increments in order, backwards, shuffled and merged, and allows 10 seconds for each.

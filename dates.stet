@@ -1,5 +1,5 @@
-// Dates a level for the trackers that keep no history. A level is dated by the latest time that had
-// been seen when it was reached. That's exact if the input is in order, and is never too early.
+// Dates a level for the sketches, which keep no history. A level is dated by the latest time that
+// had been seen when it was reached. That's exact if the input is in order, and is never too early.
 
 pub type Dates {
   pub readonly level: Int = 0,

@@ -1,32 +1,43 @@
 // The exact level of scores that grow by increments, such as the citations of each paper.
 
-import ./dates { Dates, is_dated_by_add, is_dated_by_merge }
 import ./increments {
-  Increment, has_true_totals, is_first_reached_at, is_reached_by, is_within, reached_by_the_latest,
-  stays_reached, times_of, true_totals_add_up,
+  Increment, dated_by_the_one_that_completes_it, has_true_totals, is_first_reached_at, is_within,
+  ladder_is_true, later_ones_keep_the_date, order_keeps_the_date, true_totals_add_up,
 }
 import ./ladder { Ladder }
 import ./levels { Goal, Overflow, count_toward, goal_after, has_done, is_goal, is_level, reaches }
 import ./plans { Plan, can_grow_into, cheapest, meets_its_goal }
-import ./scale { DifferentScales, Scale }
+import ./scale { DifferentScales, Positive, Scale }
 import ./select { count_from }
 import ./totals { NegativeIncrement, credit, credit_all, crosses, is_counted }
 
-// Keeps a total for every key, since any of them may yet grow to matter.
+// Keeps a total for every key, since any of them may yet grow to matter. It keeps every increment
+// too, since older ones may yet arrive that make any of them the one that completed the level.
 pub type Tallies<K: Key + Copy + Owned> {
   pub readonly scale: Scale,
   // The keys are in the order in which they were first added.
   pub readonly totals: Map<K, Int>,
   ladder: Ladder,
-  dates: Dates,
-  // Every increment that was ever accepted. Only proofs have this list.
-  history: ProofOnly<List<Increment<K>>>,
+  // Every increment that was accepted or merged in.
+  history: List<Increment<K>>,
+  // Whether they all came in order of time, with no merge.
+  is_in_order: Bool,
+  // The time of the last `add` that raised the level. While `is_in_order`, that's the level's date.
+  raised_at: Moment?,
 }
   claim is_counted(@scale, @totals, @ladder)
   claim (every increment in @history { increment.amount >= 0 }) and is_within(@totals, @history)
   claim has_true_totals(@totals, @history)
-  claim @dates.level == @ladder.level and @dates.times == times_of(@history)
-  claim is_reached_by(@scale, @history, @ladder.level, @dates.reached_at)
+  claim if @is_in_order and @history.last() is some(last) {
+    every increment in @history { increment.at <= last.at }
+  }
+
+  claim if @raised_at is some(date) {
+    any increment in @history { increment.at == date }
+  }
+  claim if @is_in_order {
+    is_first_reached_at(@scale, @history, @ladder.level, @raised_at)
+  }
 
 pub fn Tallies.new(scale: Scale = Scale.standard()) -> Tallies<K> {
   claim result.totals.is_empty() and result.history.is_empty() and identical(result.scale, scale)
@@ -35,8 +46,9 @@ pub fn Tallies.new(scale: Scale = Scale.standard()) -> Tallies<K> {
     scale,
     totals: Map(),
     ladder: Ladder.new(),
-    dates: Dates.new(),
-    history: proof_only([]),
+    history: [],
+    is_in_order: true,
+    raised_at: none,
   }
 }
 
@@ -55,27 +67,42 @@ pub fn Tallies.add(edit self, key: K, amount: Int, at: Moment) fails NegativeInc
     has_done(goal, Int(crosses(old @totals, key, amount, goal.threshold)), @level(), @next())
   }
 
-  claim if succeeds {
-    @history == old @history + [Increment { key, amount, at }]
-      and is_dated_by_add(old @dates, @dates)
-  }
+  claim if succeeds { @history == old @history + [Increment { key, amount, at }] }
 
   if amount < 0 { fail NegativeIncrement { amount } }
+  level_before = @ladder.level
+  proof ladder_is_true(@scale, @history, @totals, @ladder)
   credit(@scale, edit @totals, edit @ladder, key, amount)
-  proof stays_reached(
-    @scale,
-    @history,
-    [Increment { key, amount, at }],
-    @dates.level,
-    @dates.reached_at,
-  )
-  @dates.record(@ladder.level, at)
-  @history = proof_only(@history + [Increment { key, amount, at }])
-  proof reached_by_the_latest(@scale, @history, @totals, @ladder.level, @dates.reached_at)
+  if @ladder.level > level_before { @raised_at = at }
+  if @history.last() is some(last) and at < last.at { @is_in_order = false }
+  @history.push(Increment { key, amount, at })
+
+  proof ladder_is_true(@scale, @history, @totals, @ladder)
+  prove if @is_in_order {
+    is_first_reached_at(@scale, @history, @ladder.level, @raised_at)
+  } by {
+    if @ladder.level > level_before {
+      dated_by_the_one_that_completes_it(
+        @scale,
+        old @history,
+        Increment { key, amount, at },
+        [],
+        @ladder.level,
+      )
+    } else {
+      later_ones_keep_the_date(
+        @scale,
+        old @history,
+        Increment { key, amount, at },
+        @ladder.level,
+        @raised_at,
+      )
+    }
+  }
 }
 
 // Adds each of `other`'s totals to the same key's total here. It takes time in proportion to the
-// number of keys in `other`, so merge the smaller tracker into the larger.
+// number of increments in `other`, so merge the smaller tracker into the larger.
 pub fn Tallies.merge(edit self, other: Tallies<K>) fails DifferentScales | Overflow {
   claim fails
     == (old @scale != other.scale
@@ -90,28 +117,14 @@ pub fn Tallies.merge(edit self, other: Tallies<K>) fails DifferentScales | Overf
 
   claim @level() >= (old self).level() and identical(@scale, old @scale)
   claim if succeeds { @level() >= other.level() }
-  claim if succeeds {
-    @history == old @history + other.history and is_dated_by_merge(old @dates, other.dates, @dates)
-  }
+  claim if succeeds { @history == old @history + other.history }
 
   if @scale != other.scale { fail DifferentScales {} }
 
   credit_all(@scale, edit @totals, edit @ladder, other.totals)
   proof true_totals_add_up(old @totals, @history, other.totals, other.history, @totals)
-  spec history = @history + other.history
-  prove is_reached_by(@scale, history, @dates.level, @dates.reached_at) by {
-    stays_reached(@scale, @history, other.history, @dates.level, @dates.reached_at)
-  }
-
-  prove is_reached_by(@scale, history, other.dates.level, other.dates.reached_at) by {
-    stays_reached(other.scale, other.history, @history, other.dates.level, other.dates.reached_at)
-  }
-
-  @dates.merge(other.dates, @ladder.level)
-  prove is_dated_by_merge(old @dates, other.dates, @dates)
-  prove identical(@dates.times, times_of(history))
-  proof reached_by_the_latest(@scale, history, @totals, @ladder.level, @dates.reached_at)
-  @history = proof_only(history)
+  @history.extend(other.history)
+  @is_in_order = false
 }
 
 // Returns a key's total, which is 0 if it has never been added.
@@ -127,16 +140,59 @@ pub fn Tallies.level(self) -> Int {
   @ladder.level
 }
 
-// Returns when the level was reached, or none at level 0. It's exact if the increments came in
-// order of time. Otherwise it's a time by which the level had certainly been reached.
+// Returns the first moment by which the increments reach the level, or none at level 0. It answers
+// at once if they all came in order of time, with no merge. Otherwise each call sorts them.
 pub fn Tallies.reached_at(self) -> Moment? {
-  claim result == @dates.reached_at and (result is none) == (@level() == 0)
+  claim (result is none) == (@level() == 0)
   claim is_first_reached_at(@scale, @history, @level(), result)
   claim if result is some(date) {
     any increment in @history { increment.at == date }
   }
 
-  @dates.reached_at
+  if @ladder.level == 0 { return none }
+  if @is_in_order { @raised_at } else { date_by_replay(@scale, @history, @ladder.level) }
+}
+
+// Counts the increments again in order of time, and returns the time of the one that completes a
+// level.
+fn date_by_replay<K: Key + Copy + Owned>(
+  scale: Scale,
+  history: [Increment<K>],
+  level: Positive,
+) -> Moment {
+  proved require every increment in history { increment.amount >= 0 }
+
+  claim is_first_reached_at(scale, history, level, result)
+  claim any increment in history { increment.at == result }
+
+  var in_order = copy history
+  in_order.sort_by_int(increment => increment.at.micros())
+  var totals = Map<K, Int>(), ladder = Ladder.new()
+  for done, increment in in_order {
+    invariant is_counted(scale, totals, ladder) and ladder.level < level
+    invariant is_within(totals, in_order[..done]) and has_true_totals(totals, in_order[..done])
+
+    proof ladder_is_true(scale, in_order[..done], totals, ladder)
+    credit(scale, edit totals, edit ladder, increment.key, increment.amount) catch _ {
+      panic("each total is part of one that fits")
+    }
+
+    if ladder.level < level { continue }
+
+    proof ladder_is_true(scale, in_order[..done] + [increment], totals, ladder)
+    proof dated_by_the_one_that_completes_it(
+      scale,
+      in_order[..done],
+      increment,
+      in_order[done + 1..],
+      level,
+    )
+    prove in_order == in_order[..done] + [increment] + in_order[done + 1..]
+    proof order_keeps_the_date(scale, in_order, history, level, increment.at)
+    return increment.at
+  }
+
+  panic("all of the increments reach the level")
 }
 
 // Returns what the next level requires, or none at the top of the scale.

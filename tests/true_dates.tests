@@ -1,6 +1,7 @@
 // An exact tally is dated by the first moment by which its increments reach its level.
 
 import eddington { DifferentScales, KeyedSketch, Overflow, Scale, Tallies }
+import sim
 import time
 import ./model { day }
 
@@ -86,4 +87,23 @@ test "neither a mistyped year nor a refused call changes a date" {
 test "a key exists from its earliest increment, even one of 0" {
   tallies = tallies_of([("a", 3, day(9)), ("b", 0, day(7)), ("a", 0, day(4))], Scale.listed([0, 0]))
   expect tallies.level() == 2 and tallies.reached_at() == day(7)
+}
+
+// A sort would have to copy the history, so an answer that allocates nothing didn't take one.
+test "input in order is dated without a sort, even with ties and refused calls" {
+  refused_at = day(each(-1, 900))
+  var tallies = Tallies<Text>.new()
+  for n in 0..200 {
+    tallies.add("key {n % 10}", 1, day(n / 3))
+    expect tallies.add("key 0", Int.max_value(), refused_at) fails Overflow {}
+    expect tallies.merge(Tallies<Text>.new(Scale.squares())) fails DifferentScales {}
+    expect sim.bytes_allocated(() => { _ = tallies.reached_at() }) == 0
+  }
+
+  expect tallies.level() == 10 and tallies.reached_at() == day(33)
+}
+
+test "times that are a microsecond apart are told apart" {
+  tallies = tallies_of([3, 1, 2].map(n => ("key {n}", 2, day(9) + 1us * n)))
+  expect tallies.level() == 2 and tallies.reached_at() == day(9) + 2us
 }

@@ -1,0 +1,73 @@
+// Dates two million increments to an exact tally, in several orders, and prints the times. A tally
+// that sorted on every add or merge, or on every question about input in order, would take hours.
+
+import eddington { Tallies }
+import random
+
+const count = 2_000_000
+const keys = 1000
+const time_limit = 10s
+
+type Problem = wrong_date | too_slow
+
+// The increment at each second adds 1 to the next key in turn.
+fn add_second(edit tallies: Tallies<Int>, second: Int) {
+  tallies.add(second % keys, 1, Moment.from_seconds(second))
+}
+
+fn check_time(start: MonotonicTime) {
+  if Clock.monotonic() - start >= time_limit { fail Problem.too_slow }
+}
+
+fn report(name: Str, start: MonotonicTime, tallies: Tallies<Int>) {
+  is_right = tallies.level() == 1000 and tallies.reached_at() == Moment.from_seconds(999_999)
+  Console.print("{name}: level {tallies.level()} in {(Clock.monotonic() - start).ms()} ms")
+  if not is_right { fail Problem.wrong_date }
+  check_time(start)
+}
+
+fn ask_every_time() {
+  start = Clock.monotonic()
+  var tallies = Tallies<Int>.new()
+  for second in 0..count {
+    add_second(edit tallies, second)
+
+    // Level n is completed by the nth key of the nth round.
+    if tallies.reached_at() != Moment.from_seconds((tallies.level() - 1) * (keys + 1)) {
+      fail Problem.wrong_date
+    }
+
+    if second % keys == 0 { check_time(start) }
+  }
+
+  report("in order, asked after each", start, tallies)
+}
+
+fn ask_once(name: Str, seconds: [Int]) {
+  start = Clock.monotonic()
+  var tallies = Tallies<Int>.new()
+  for second in seconds { add_second(edit tallies, second) }
+  report(name, start, tallies)
+}
+
+fn merge_in_parts(seconds: [Int]) {
+  start = Clock.monotonic()
+  var whole = Tallies<Int>.new()
+  for chunk in seconds.chunks(10) {
+    var part = Tallies<Int>.new()
+    for second in chunk { add_second(edit part, second) }
+    whole.merge(part)
+    check_time(start)
+  }
+
+  report("merged ten at a time", start, whole)
+}
+
+fn main() {
+  ask_every_time()
+  var seconds = List.filled_by(count, at => count - 1 - at), rng = random.new(1)
+  ask_once("backwards", seconds)
+  rng.shuffle(edit seconds)
+  ask_once("shuffled", seconds)
+  merge_in_parts(seconds)
+}
