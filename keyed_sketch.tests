@@ -76,6 +76,27 @@ test "keys are kept up to twice the level, if that's more than the capacity" {
   expect sketch.totals.keys().sorted() == [0, 1, 2]
 }
 
+// Each time, 11 keys tie for 5 places. If the same lots came up again, or age counted, then the
+// oldest key, or the second oldest and so on, would stay much more or less than 5 times in 11.
+test "keys that tie are as likely to stay, wherever they stand" {
+  by_merge = each(false, true)
+  var sketch = sketch_with(10, 0, 5), times_kept = List.filled(11, 0)
+  for round in 1..=1100 {
+    newcomers = sketch_with(10, 6 * round, 6)
+    tied = sketch.totals.keys() + newcomers.totals.keys()
+    if by_merge {
+      sketch.merge(newcomers)
+    } else {
+      for key, total in newcomers.totals { sketch.add(key, total, Moment.epoch()) }
+    }
+
+    for place, key in tied { times_kept[place] += sketch.total(key) }
+  }
+
+  // Fair lots give 500, with a standard deviation of 17.
+  expect times_kept.all(times => 430 <= times <= 570)
+}
+
 test "the keys that are forgotten are those with the lowest totals" {
   var sketch = KeyedSketch<Int>.new(Scale.linear(100, 1), 8)
   for key in [4, 9, 1, 7, 3, 8, 2, 6, 5] { sketch.add(key, key, Moment.epoch()) }

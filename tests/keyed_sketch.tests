@@ -38,6 +38,16 @@ test "keys that take turns still raise the level when there are too many of them
   expect sketch.level() == 20
 }
 
+test "keys that take turns raise the level when there are three times too many" {
+  var sketch = KeyedSketch<Int>.new(capacity: 100)
+  for round in 0..20 {
+    for key in 0..300 { sketch.add(key, 1, day(round)) }
+  }
+
+  // The real level is 20.
+  expect sketch.level() == 15
+}
+
 test "busy keys that come late aren't shut out by old ones that tie with them" {
   passing = each(30, 60, 90)
   var sketch = KeyedSketch<Text>.new(capacity: 100)
