@@ -1,22 +1,22 @@
 # Notes
 
 ## Open questions
-- **Should rule 5 hold for the level that a `KeyedSketch` shows, once it has forgotten a key?** By the key's real total it doesn't. With capacity 2, after a+9, b+1 and c+1, the goal is one more key at 2. After b+1 the real level is 2, but the sketch has forgotten b's first 1, and shows 1. Showing 2 would take remembering every key, which is what `Tallies` does. So the goal goes by `KeyedSketch.total`, which says what the sketch has counted. Meeting it by those totals raises the level that's shown, and meeting it by the real totals raises the real level.
-- **Which stream is the approximate form for?** The spec doesn't say, so there's one for each: `Sketch` for finished scores, and `KeyedSketch` for increments.
-- **Does "any rising scale" include an endless formula of the user's own?** We took it not to, since such a formula can't be checked to rise, or compared before a merge. Straight lines and squares are endless, and any other scale is a list, as long as the user likes.
+None.
 
 ## Rules that must always hold
 1. My exact level is the one that I'd get by sorting all my scores, also after merges.
 2. My level never falls as I add scores or merge.
 3. A finished score is only thrown away if it can't count toward any higher level.
 4. An approximate level is never higher than my real one.
-5. Doing what the next level asks for gets me there, and with an exact form nothing less would.
+5. Doing what the next level asks for gets me there, and with an exact form nothing less would. A `KeyedSketch` goes by what it has kept, which `total` gives. Meeting its goal by those totals raises the level that it shows. Meeting it by the real totals raises the real level to the goal's, if it wasn't there already.
 6. I'm never told that I reached a level before I really had, by any tracker.
 7. A call that's refused changes nothing, and has no effect on any later date.
 8. An exact tracker tells me when I really reached my level, however my input was ordered, split or merged.
 9. A sketch stays within its limit on memory, however long my stream is.
 
 ## Other rules
+- There's one approximate form for each kind of stream: `Sketch` for finished scores, and `KeyedSketch` for increments. The owner has settled this, and rule 5.
+- A user's own formula has a top level. Only straight lines and squares are endless. The owner has settled this too.
 - A score that equals a threshold meets it.
 - A finished score may be negative, and so may a listed threshold. A linear scale's first threshold and step are at least 1, and anything less is the caller's bug, which panics. The same goes for a precision or a capacity.
 - An endless scale stops at the last threshold that fits an Int.

@@ -105,7 +105,7 @@ A precision, a capacity and a linear scale's numbers have to be at least 1. Some
 ## What's only tested
 - That `Tallies` dates input in order without a sort, and that a `KeyedSketch`'s memory doesn't grow with its stream.
 - The order of a plan's top-ups, and that the oldest of the keys that tie is picked.
-- That a `KeyedSketch` treats keys that tie alike, that it frees the memory of those it forgets, and that small increments to one key at a time get to its goal.
+- That a `KeyedSketch` treats keys that tie alike (each is about as likely to stay), that it frees the memory of those it forgets, and that small increments to one key at a time get to its goal.
 - Which scales count as the same, which failure a refused call gives and what it says, and the defaults.
 
 Most are compared with a slow model that keeps and sorts everything, on short streams with many ties and on wide ones with hundreds of keys and amounts of every size. test/large.stet runs streams of two million scores through each tracker, checks the answers, and prints the times. test/long_history.stet dates two million increments in order, backwards, shuffled and merged, and allows 10 seconds for each.

@@ -1,5 +1,5 @@
 // The dates of trackers that add and merge in any order. An exact tally has the true date, and the
-// sketches, which keep no history, have the one that NOTES.md gives.
+// sketches, which keep no history, have the one that README.md gives.
 
 import eddington { KeyedSketch, Sketch, Tallies }
 import ./model { Few, Increment, Rule, day, totals_of }
