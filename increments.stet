@@ -205,10 +205,6 @@ proof fn as_much_reaches_as_far<K: Key>(
   require gives_as_much(larger, smaller)
 
   claim if truly_reaches(scale, smaller, level) { truly_reaches(scale, larger, level) }
-
-  prove every totals: Map<K, Int> {
-    if has_true_totals(totals, larger) { has_true_totals(totals, smaller) }
-  }
 }
 
 // A ladder that counts the true totals shows which levels they reach.
@@ -225,7 +221,6 @@ pub proof fn ladder_is_true<K: Key>(
     truly_reaches(scale, history, level) == (level <= ladder.level)
   }
 
-  ladder.ahead_is_the_most()
   prove every level: Positive {
     reaches(scale, totals.values(), level) == (level <= ladder.level)
   } by {
@@ -286,16 +281,12 @@ pub proof fn later_ones_keep_the_date<K: Key>(
     prove every at: Moment {
       truly_reaches(scale, until(history + [next], at), level) == (at >= first)
     } by {
-      if at >= next.at {
-        prove until(history + [next], at) == until(history, at) + [next]
-        more_reach_as_far(scale, until(history, at), [next], level)
-      } else {
-        prove until(history + [next], at) == until(history, at)
-      }
+      if at >= next.at { more_reach_as_far(scale, until(history, at), [next], level) }
     }
   }
 }
 
+// A date doesn't depend on the order in which the increments came.
 pub proof fn order_keeps_the_date<K: Key>(
   scale: Scale,
   history: [Increment<K>],
@@ -312,6 +303,8 @@ pub proof fn order_keeps_the_date<K: Key>(
       == truly_reaches(scale, until(history, at), level)
   } by {
     prove is_permutation(until(history, at), until(reordered, at))
+
+    // Reordering changes no key's total, so each list reaches as far as the other.
     as_much_reaches_as_far(scale, until(history, at), until(reordered, at), level)
     as_much_reaches_as_far(scale, until(reordered, at), until(history, at), level)
   }

@@ -56,8 +56,6 @@ fn follow_plan<K: Key + Copy + Owned>(edit tallies: Tallies<K>, unused: [K], at:
         == (old tallies.totals).get(plan.top_ups[later].key)
     }
 
-    invariant every key: K { tallies.totals.has(key) == (old tallies.totals).has(key) }
-
     tallies.add(top_up.key, top_up.amount, at)
   }
 
