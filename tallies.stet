@@ -12,7 +12,7 @@ import ./select { count_from }
 import ./totals { NegativeIncrement, credit, credit_all, crosses, is_counted }
 
 // Keeps a total for every key, since any of them may yet grow to matter. It keeps every increment
-// too, since older ones may yet arrive that make any of them the one that completed the level.
+// too, since any of them may turn out to date the level once older ones arrive.
 pub type Tallies<K: Key + Copy + Owned> {
   pub readonly scale: Scale,
   // The keys are in the order in which they were first added.
@@ -35,6 +35,7 @@ pub type Tallies<K: Key + Copy + Owned> {
   claim if @raised_at is some(date) {
     any increment in @history { increment.at == date }
   }
+
   claim if @is_in_order {
     is_first_reached_at(@scale, @history, @ladder.level, @raised_at)
   }
@@ -77,32 +78,22 @@ pub fn Tallies.add(edit self, key: K, amount: Int, at: Moment) fails NegativeInc
   if @history.last() is some(last) and at < last.at { @is_in_order = false }
   @history.push(Increment { key, amount, at })
 
+  // In order of time, this increment either completes the level or comes too late to date it.
+  spec added = Increment { key, amount, at }
   proof ladder_is_true(@scale, @history, @totals, @ladder)
   prove if @is_in_order {
     is_first_reached_at(@scale, @history, @ladder.level, @raised_at)
   } by {
     if @ladder.level > level_before {
-      dated_by_the_one_that_completes_it(
-        @scale,
-        old @history,
-        Increment { key, amount, at },
-        [],
-        @ladder.level,
-      )
+      dated_by_the_one_that_completes_it(@scale, old @history, added, [], @ladder.level)
     } else {
-      later_ones_keep_the_date(
-        @scale,
-        old @history,
-        Increment { key, amount, at },
-        @ladder.level,
-        @raised_at,
-      )
+      later_ones_keep_the_date(@scale, old @history, added, @ladder.level, @raised_at)
     }
   }
 }
 
-// Adds each of `other`'s totals to the same key's total here. It takes time in proportion to the
-// number of increments in `other`, so merge the smaller tracker into the larger.
+// Adds all of `other`'s increments, each to the same key here. It takes time and memory in
+// proportion to how many there are, so merge the smaller tracker into the larger.
 pub fn Tallies.merge(edit self, other: Tallies<K>) fails DifferentScales | Overflow {
   claim fails
     == (old @scale != other.scale
@@ -179,6 +170,7 @@ fn date_by_replay<K: Key + Copy + Owned>(
 
     if ladder.level < level { continue }
 
+    // Those before it fell short and none after it is earlier, so its time is the first.
     proof ladder_is_true(scale, in_order[..done] + [increment], totals, ladder)
     proof dated_by_the_one_that_completes_it(
       scale,
