@@ -8,11 +8,13 @@ None.
 2. My level never falls as I add scores or merge.
 3. A finished score is only thrown away if it can't count toward any higher level.
 4. An approximate level is never higher than my real one.
-5. Doing what the next level asks for gets me there, and with an exact form nothing less would. A `KeyedSketch` goes by what it has kept, which `total` gives. Meeting its goal by those totals raises the level that it shows. Meeting it by the real totals raises the real level to the goal's, if it wasn't there already.
+5. Doing what a goal or a plan asks gets me to its level, be that the next one or one that I named. With an exact form, nothing less would without adding to a closed key. A `KeyedSketch` goes by what it has kept, which `total` gives. Meeting its goal by those totals raises the level that it shows. Meeting it by the real totals raises the real level to the goal's, if it wasn't there already.
 6. I'm never told that I reached a level before I really had, by any tracker.
 7. A call that's refused changes nothing, and has no effect on any later date.
 8. An exact tracker tells me when I really reached my level, however my input was ordered, split or merged.
 9. A sketch stays within its limit on memory, however long my stream is.
+10. A closed key never has an increment later than its closing, however I order my adds, closings and merges.
+11. Closing a key changes no level, total, goal or date.
 
 ## Other rules
 - There's one approximate form for each kind of stream: `Sketch` for finished scores, and `KeyedSketch` for increments. The owner has settled this, and rule 5.
@@ -27,4 +29,8 @@ None.
 - A `KeyedSketch` can forget a key that's partway to the goal's threshold, so many small increments spread over many keys may never get there. It never forgets one that has reached it.
 - Keys that tie for a `KeyedSketch`'s last places draw lots. The seed is fixed, so the same calls always give the same answers.
 - A `KeyedSketch` only refuses an overflow of the totals that it has kept.
-- A plan lists its smallest top-ups first. Of keys that tie, it picks the one that was added first.
+- A plan lists its smallest top-ups first. Of keys that tie, it picks the one that was added first. A key that exists is chosen before a new one that costs the same.
+- A level that I already have lacks nothing, and its plan is empty. One below 1 or past the top of the scale has no goal and no plan.
+- No plan tops up a closed key, whatever its closing time. A plan's new keys have been neither added nor closed.
+- A key is closed at the earliest of its closings, on either side of a merge. Closing a key doesn't make it exist.
+- An add, a closing or a merge that would break rule 10 is refused as too late, even for an increment of 0. That failure comes after a negative increment or different scales, and before an overflow.
