@@ -24,7 +24,7 @@ pub type Sketch = sketch.Sketch
 pub type Tallies<K: Key + Copy + Owned> = tallies.Tallies<K>
 pub type KeyedSketch<K: Key + Copy + Owned> = keyed_sketch.KeyedSketch<K>
 
-// What the next level requires.
+// What a level requires.
 pub type Goal = levels.Goal
 pub type Plan<K: Owned> = plans.Plan<K>
 pub type TopUp<K: Owned> = plans.TopUp<K>

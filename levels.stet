@@ -1,4 +1,4 @@
-// What a level is, and what the next one requires. Every tracker shares these.
+// What a level is, and what it takes to reach one. Every tracker shares these.
 
 import ./dates { is_latest }
 import ./scale { Positive, Scale }
@@ -33,6 +33,19 @@ pub spec fn reaches(scale: Scale, scores: [Int], level: Int) -> Bool {
 pub spec fn is_level(scale: Scale, scores: [Int], level: Int) -> Bool {
   reaches(scale, scores, level) and every higher: Positive {
     if higher > level { not reaches(scale, scores, higher) }
+  }
+}
+
+// Whether a goal says exactly what the scores lack for a level. Only a level that's below 1, or
+// that no score could count toward, has no goal.
+pub spec fn is_goal_for(scale: Scale, scores: [Int], level: Int, answer: Goal?) -> Bool {
+  if answer is some(goal) {
+    goal.level == level
+      and level >= 1
+      and scale.exact_threshold(level) == goal.threshold
+      and goal.missing == max(level - count_toward(scale, scores, level), 0)
+  } else {
+    level < 1 or every score: Int { not scale.meets(score, level) }
   }
 }
 

@@ -88,6 +88,7 @@ fn use_key<K: Key + Copy + Owned>(scale: Scale, key: K, amount: Int, at: Moment)
   _ = (
     tallies.level(),
     tallies.next(),
+    tallies.goal_for(amount),
     tallies.cheapest_plan(),
     tallies.reached_at(),
     tallies.total(key),

@@ -1,7 +1,8 @@
 // The exact level of a stream of finished scores, such as the miles of each day's ride.
 
 import ./levels {
-  Finished, Goal, count_by, count_toward, goal_after, is_goal, is_level, reaches, scores_of,
+  Finished, Goal, count_by, count_toward, goal_after, is_goal, is_goal_for, is_level, reaches,
+  scores_of,
 }
 import ./scale { DifferentScales, Positive, Scale }
 import ./select { nth_lowest }
@@ -113,6 +114,21 @@ pub fn Scores.next(self) -> Goal? {
   claim is_goal(@scale, @seen, @level(), result)
 
   goal_after(@scale, @pool.level, @pool.above.size)
+}
+
+// Returns what any level requires, or none below level 1 or past the top of the scale. It takes
+// time in proportion to the level that has been reached.
+pub fn Scores.goal_for(self, level: Int) -> Goal? {
+  claim is_goal_for(@scale, @seen, level, result)
+  claim if result is some(goal) { (goal.missing == 0) == (level <= @level()) }
+  claim if level == @level() + 1 { result == @next() }
+
+  threshold = try @scale.threshold(level)
+
+  // The scores behind a level that has been reached may have been discarded.
+  if level <= @pool.level { return Goal { level, threshold, missing: 0 } }
+  counted = @pool.above.unordered().count(kept => kept.rank >= level)
+  Goal { level, threshold, missing: level - counted }
 }
 
 type Kept { rank: Int, at: Moment }

@@ -5,7 +5,9 @@ import ./increments {
   ladder_is_true, later_ones_keep_the_date, order_keeps_the_date, true_totals_add_up,
 }
 import ./ladder { Ladder }
-import ./levels { Goal, Overflow, count_toward, goal_after, has_done, is_goal, is_level, reaches }
+import ./levels {
+  Goal, Overflow, count_toward, goal_after, has_done, is_goal, is_goal_for, is_level, reaches,
+}
 import ./plans { Plan, can_grow_into, cheapest, meets_its_goal }
 import ./scale { DifferentScales, Positive, Scale }
 import ./select { count_from }
@@ -192,6 +194,18 @@ pub fn Tallies.next(self) -> Goal? {
   claim is_goal(@scale, @totals.values(), @level(), result)
 
   goal_after(@scale, @ladder.level, @ladder.ahead)
+}
+
+// Returns what any level requires, or none below level 1 or past the top of the scale. It looks at
+// every key.
+pub fn Tallies.goal_for(self, level: Int) -> Goal? {
+  claim is_goal_for(@scale, @totals.values(), level, result)
+  claim if result is some(goal) { (goal.missing == 0) == (level <= @level()) }
+  claim if level == @level() + 1 { result == @next() }
+
+  threshold = try @scale.threshold(level)
+  counted = @totals.count((_, total) => total >= threshold)
+  Goal { level, threshold, missing: max(level - counted, 0) }
 }
 
 // Returns the increments that reach the next level with the smallest sum, or none at the top of the

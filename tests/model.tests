@@ -35,9 +35,11 @@ pub fn Rule.level(self, scores: [Int]) -> Int {
   level
 }
 
-// Adds scores at the next threshold until the level rises.
-pub fn Rule.goal(self, scores: [Int]) -> Goal? {
-  level = @level(scores) + 1
+pub fn Rule.goal(self, scores: [Int]) -> Goal? { @goal_for(scores, @level(scores) + 1) }
+
+// Adds scores at a level's threshold until that level is reached.
+pub fn Rule.goal_for(self, scores: [Int], level: Int) -> Goal? {
+  if level < 1 { return none }
   threshold = try @threshold(level)
   var more = copy scores
   while @level(more) < level { more.push(threshold) }

@@ -1,0 +1,86 @@
+// The exact trackers say what any level takes, and not just the next one.
+
+import eddington { Goal, Scale, Scores, Tallies }
+import ./model { Increment, Rule, day, totals_of }
+
+// These lie on both sides of the levels that short streams reach, and of the uneven scale's top.
+type Level = Int where -1 <= it <= 12
+type Small = Int where -2 <= it <= 20
+
+fn scores_of(all: [Int], scale: Scale = Scale.standard()) -> Scores {
+  var scores = Scores.new(scale)
+  for score in all { scores.add(score, day(1)) }
+  scores
+}
+
+fn tallies_of(totals: [(Text, Int)], scale: Scale = Scale.standard()) -> Tallies<Text> {
+  var tallies = Tallies<Text>.new(scale)
+  for (key, amount) in totals { tallies.add(key, amount, day(1)) }
+  tallies
+}
+
+test "finished scores say what any level lacks" {
+  rides = scores_of([3, 0, 6, 1, 5])
+  expect rides.level() == 3
+  expect rides.goal_for(4) == Goal { level: 4, threshold: 4, missing: 2 }
+  expect rides.goal_for(5) == Goal { level: 5, threshold: 5, missing: 3 }
+  expect rides.goal_for(7) == Goal { level: 7, threshold: 7, missing: 7 }
+  expect rides.goal_for(2) == Goal { level: 2, threshold: 2, missing: 0 }
+  expect rides.goal_for(each(0, -1, Int.min_value())) is none
+}
+
+test "a level past the top of a list has no goal" {
+  rides = scores_of([3, 0, 6, 1, 5], Scale.listed([5, 10, 10, 42]))
+  expect rides.goal_for(4) == Goal { level: 4, threshold: 42, missing: 4 }
+  expect rides.goal_for(5) is none
+}
+
+test "an endless scale's last goal has the last threshold that fits an Int" {
+  (scale, level, threshold) = each(
+    (Scale.squares(), 3_037_000_499, 9_223_372_030_926_249_001),
+    (Scale.linear(2, 2), Int.max_value() / 2, Int.max_value() - 1),
+  )
+  scores = scores_of([Int.max_value()], scale)
+  tallies = tallies_of([("a", Int.max_value())], scale)
+  expect scores.goal_for(level) == Goal { level, threshold, missing: level - 1 }
+  expect tallies.goal_for(level) == Goal { level, threshold, missing: level - 1 }
+  expect scores.goal_for(level + 1) is none and tallies.goal_for(level + 1) is none
+}
+
+test "a merge keeps the scores that count toward a far level" {
+  var ours = scores_of([1, 1, 100]), theirs = scores_of([2, 2, 2, 50])
+  if each(false, true) { swap(edit ours, edit theirs) }
+  ours.merge(theirs)
+  expect ours.level() == 2
+  expect ours.goal_for(50) == Goal { level: 50, threshold: 50, missing: 48 }
+  expect ours.goal_for(51) == Goal { level: 51, threshold: 51, missing: 50 }
+  expect ours.goal_for(101) == Goal { level: 101, threshold: 101, missing: 101 }
+}
+
+test "any goal of finished scores agrees with a full sort" (
+  rule: Rule,
+  ours: List<Small>,
+  theirs: List<Small>,
+  level: Level,
+) {
+  all = (ours + theirs).map(score => Int(score))
+  var scores = scores_of(all[..ours.size], rule.scale())
+  expect scores.goal_for(level) == rule.goal_for(all[..ours.size], level)
+  scores.merge(scores_of(all[ours.size..], rule.scale()))
+  expect scores.goal_for(level) == rule.goal_for(all, level)
+  expect scores.goal_for(scores.level() + 1) == scores.next()
+}
+
+test "any goal of a tally agrees with a full sort" (
+  rule: Rule,
+  stream: List<Increment>,
+  level: Level,
+) {
+  var tallies = Tallies<Int>.new(rule.scale())
+  for increment in stream {
+    tallies.add(increment.key, increment.amount, day(increment.day))
+  }
+
+  expect tallies.goal_for(level) == rule.goal_for(totals_of(stream).values(), level)
+  expect tallies.goal_for(tallies.level() + 1) == tallies.next()
+}
