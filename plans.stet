@@ -1,4 +1,4 @@
-// The cheapest way for keyed totals to reach the next level.
+// The cheapest way for keyed totals to reach a level.
 
 part proofs/plans
 
@@ -47,7 +47,7 @@ pub spec fn can_grow_into<K: Key>(totals: Map<K, Int>, later: Map<K, Int>) -> Bo
 // Tops up the keys that are nearest to the threshold. No total is negative, so a new key is never
 // cheaper than one that exists.
 internal fn cheapest<K: Key + Copy + Owned>(totals: Map<K, Int>, goal: Goal) -> Plan<K> {
-  proved require goal.missing > 0 and every _, total in totals { total >= 0 }
+  proved require goal.missing >= 0 and every _, total in totals { total >= 0 }
 
   claim result.goal == goal and meets_its_goal(result, totals)
   claim every later: Map<K, Int> {
@@ -56,6 +56,8 @@ internal fn cheapest<K: Key + Copy + Owned>(totals: Map<K, Int>, goal: Goal) -> 
       later.values().sum() - totals.values().sum() >= result.cost
     }
   }
+
+  if goal.missing == 0 { return Plan { goal, top_ups: [], new_keys: 0, cost: 0 } }
 
   price = dearest_top_up(totals, goal)
   var top_ups = top_ups_within(totals, goal, price)

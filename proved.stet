@@ -90,6 +90,7 @@ fn use_key<K: Key + Copy + Owned>(scale: Scale, key: K, amount: Int, at: Moment)
     tallies.next(),
     tallies.goal_for(amount),
     tallies.cheapest_plan(),
+    tallies.cheapest_plan_for(amount),
     tallies.reached_at(),
     tallies.total(key),
     sketch.level(),

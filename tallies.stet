@@ -208,25 +208,32 @@ pub fn Tallies.goal_for(self, level: Int) -> Goal? {
   Goal { level, threshold, missing: max(level - counted, 0) }
 }
 
-// Returns the increments that reach the next level with the smallest sum, or none at the top of the
-// scale. It looks at every key.
+// Returns the cheapest plan for the next level, or none at the top of the scale.
 pub fn Tallies.cheapest_plan(self) -> Plan<K>? {
+  claim result == @cheapest_plan_for(@level() + 1) and result?.goal == @next()
+
+  @cheapest_plan_for(@ladder.level + 1)
+}
+
+// Returns the increments that reach any level with the smallest sum, or none if it has no goal. It
+// looks at every key.
+pub fn Tallies.cheapest_plan_for(self, level: Int) -> Plan<K>? {
   claim if result is some(plan) {
-    @next() == plan.goal and meets_its_goal(plan, @totals)
+    @goal_for(level) == plan.goal and meets_its_goal(plan, @totals)
   } else {
-    @next() is none
+    @goal_for(level) is none
   }
 
   // However else the totals grow to that level, at least as much is added to them.
   claim if result is some(plan) {
     every later: Map<K, Int> {
-      if can_grow_into(@totals, later) and reaches(@scale, later.values(), plan.goal.level) {
+      if can_grow_into(@totals, later) and reaches(@scale, later.values(), level) {
         later.values().sum() - @totals.values().sum() >= plan.cost
       }
     }
   }
 
-  goal = try @next()
+  goal = try @goal_for(level)
   prove every totals: Map<K, Int> {
     count_from(totals, goal.threshold) == count_toward(@scale, totals.values(), goal.level)
   }

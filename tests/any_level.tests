@@ -1,7 +1,7 @@
 // The exact trackers say what any level takes, and not just the next one.
 
 import eddington { Goal, Scale, Scores, Tallies }
-import ./model { Increment, Rule, day, totals_of }
+import ./model { Increment, Rule, day, describe, least_cost, totals_of }
 
 // These lie on both sides of the levels that short streams reach, and of the uneven scale's top.
 type Level = Int where -1 <= it <= 12
@@ -83,4 +83,57 @@ test "any goal of a tally agrees with a full sort" (
 
   expect tallies.goal_for(level) == rule.goal_for(totals_of(stream).values(), level)
   expect tallies.goal_for(tallies.level() + 1) == tallies.next()
+}
+
+fn five_keys() -> Tallies<Text> {
+  tallies_of([("a", 9), ("c", 4), ("b", 4), ("d", 1), ("e", 0)])
+}
+
+test "a far plan tops up the oldest of a tie first, and a key at 0 before a new one" {
+  tallies = five_keys()
+  expect tallies.level() == 3
+  expect describe(tallies.cheapest_plan_for(6)) == "c+2, b+2, d+5, e+6, 1 new, cost 21"
+}
+
+test "the plan for a level that has been reached is empty" {
+  level = each(1, 2, 3)
+  plan = five_keys().cheapest_plan_for(level) else panic("the level has a goal")
+  expect plan.goal == Goal { level, threshold: level, missing: 0 }
+  expect plan.top_ups.is_empty() and plan.new_keys == 0 and plan.cost == 0
+}
+
+test "a plan for a huge level comes at once" {
+  plan = five_keys().cheapest_plan_for(4_000_000_000) else panic("the scale has no top")
+  expect plan.top_ups.map(top_up => top_up.key) == ["a", "c", "b", "d", "e"]
+  expect plan.new_keys == 3_999_999_995 and plan.cost == 15_999_999_999_999_999_982
+
+  highest = Int.max_value()
+  expect five_keys().cheapest_plan_for(highest)?.cost == i128(highest) * highest - 18
+}
+
+test "a level with no goal has no plan" {
+  tallies = tallies_of([("a", 9)], Scale.listed([1, 2]))
+  expect tallies.cheapest_plan_for(each(Int.min_value(), -1, 0, 3, Int.max_value())) is none
+}
+
+test "a plan reaches the level that was named, and nothing cheaper does" (
+  rule: Rule,
+  stream: List<Increment>,
+  level: Level,
+) {
+  var tallies = Tallies<Int>.new(rule.scale())
+  for increment in stream {
+    tallies.add(increment.key, increment.amount, day(increment.day))
+  }
+
+  totals = totals_of(stream).values()
+  expect tallies.cheapest_plan_for(tallies.level() + 1) == tallies.cheapest_plan()
+  expect tallies.cheapest_plan_for(level)?.goal == rule.goal_for(totals, level)
+  plan = tallies.cheapest_plan_for(level) else return
+  expect plan.cost == least_cost(totals, plan.goal)
+
+  for top_up in plan.top_ups { tallies.add(top_up.key, top_up.amount, day(0)) }
+  for n in 0..plan.new_keys { tallies.add(100 + n, max(plan.goal.threshold, 0), day(0)) }
+  expect tallies.level() == max(level, rule.level(totals))
+  expect plan.cost == tallies.totals.values().sum() - totals.sum()
 }
