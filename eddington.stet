@@ -35,3 +35,12 @@ pub type DifferentScales = scale.DifferentScales
 pub type DifferentPrecisions = sketch.DifferentPrecisions
 pub type NegativeIncrement = totals.NegativeIncrement
 pub type Overflow = levels.Overflow
+
+// The call would leave this key with an increment that's later than its closing. It's declared here
+// because a caller can't write `catch TooLate(e)` with a generic alias.
+pub data TooLate<K: Owned> { key: K }
+
+// The message leaves out the key, since not every type of key can be shown.
+pub TooLate<K: Owned> is Shown {
+  fn text(self) -> Text { "a key would have an increment later than its closing" }
+}

@@ -1,5 +1,6 @@
 // Laws that no single method can state. This file is only here for its proofs.
 
+import ./eddington { TooLate }
 import ./keyed_sketch { KeyedSketch }
 import ./levels { Overflow, count_toward, has_done, is_level }
 import ./scale { Positive, Scale }
@@ -39,7 +40,7 @@ proof fn place_meets_if_enough_do(scale: Scale, sorted: [Int], place: Int) {
 
 // Making the increments that a plan lists raises the level by one. `unused` supplies the new keys.
 fn follow_plan<K: Key + Copy + Owned>(edit tallies: Tallies<K>, unused: [K], at: Moment)
-    fails NegativeIncrement | Overflow {
+    fails NegativeIncrement | TooLate<K> | Overflow {
   spec has_enough_keys = unused.size > (old tallies).level()
     and unused.all_distinct(key => key)
     and every key in unused { not (old tallies.totals).has(key) }
@@ -74,13 +75,14 @@ fn follow_plan<K: Key + Copy + Owned>(edit tallies: Tallies<K>, unused: [K], at:
 
 // Generic code is proved for the types that it's used with, so this uses it with Int and Text keys.
 pub fn use_common_keys(scale: Scale, number: Int, name: Text, amount: Int, at: Moment) {
-  use_key<Int>(scale, number, amount, at)
-  use_key<Text>(scale, name, amount, at)
+  use_key<Int>(scale, number, amount, at) catch _ {}
+  use_key<Text>(scale, name, amount, at) catch _ {}
 }
 
 fn use_key<K: Key + Copy + Owned>(scale: Scale, key: K, amount: Int, at: Moment) {
   var tallies = Tallies<K>.new(scale), sketch = KeyedSketch<K>.new(scale)
   tallies.add(key, amount, at)
+  tallies.close(key, at)
   tallies.merge(tallies)
   follow_plan(edit tallies, [key], at)
   sketch.add(key, amount, at)
@@ -93,6 +95,7 @@ fn use_key<K: Key + Copy + Owned>(scale: Scale, key: K, amount: Int, at: Moment)
     tallies.cheapest_plan_for(amount),
     tallies.reached_at(),
     tallies.total(key),
+    tallies.closed_at(key),
     sketch.level(),
     sketch.reached_at(),
     sketch.next(),

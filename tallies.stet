@@ -1,10 +1,13 @@
 // The exact level of scores that grow by increments, such as the citations of each paper.
 
+import ./closings { close_all, close_by, earlier, has_increment_after, is_on_time }
+import ./eddington { TooLate }
 import ./increments {
   Increment, dated_by_the_one_that_completes_it, has_true_totals, is_first_reached_at, is_within,
   ladder_is_true, later_ones_keep_the_date, order_keeps_the_date, true_totals_add_up,
 }
 import ./ladder { Ladder }
+import ./latest { Latest }
 import ./levels {
   Goal, Overflow, count_toward, goal_after, has_done, is_goal, is_goal_for, is_level, reaches,
 }
@@ -26,6 +29,9 @@ pub type Tallies<K: Key + Copy + Owned> {
   is_in_order: Bool,
   // The time of the last `add` that raised the level. While `is_in_order`, that's the level's date.
   raised_at: Moment?,
+  // When each closed key was closed. It needn't be among the totals.
+  closed: Map<K, Moment>,
+  latest: Latest,
 }
   claim is_counted(@scale, @totals, @ladder)
   claim (every increment in @history { increment.amount >= 0 }) and is_within(@totals, @history)
@@ -42,8 +48,16 @@ pub type Tallies<K: Key + Copy + Owned> {
     is_first_reached_at(@scale, @history, @ladder.level, @raised_at)
   }
 
+  claim is_on_time(@history, @closed)
+  claim @latest.times.size <= @totals.size and every key: K {
+    every at: Moment {
+      @latest.is_after(@totals.position(key), at) == has_increment_after(@history, key, at)
+    }
+  }
+
 pub fn Tallies.new(scale: Scale = Scale.standard()) -> Tallies<K> {
   claim result.totals.is_empty() and result.history.is_empty() and identical(result.scale, scale)
+  claim result.closed.is_empty()
 
   Tallies {
     scale,
@@ -52,14 +66,19 @@ pub fn Tallies.new(scale: Scale = Scale.standard()) -> Tallies<K> {
     history: [],
     is_in_order: true,
     raised_at: none,
+    closed: Map(),
+    latest: Latest.new(),
   }
 }
 
-// Adds to a key's total, at the time `at`. A new key starts at 0.
-pub fn Tallies.add(edit self, key: K, amount: Int, at: Moment) fails NegativeIncrement | Overflow {
+// Adds to a key's total, at the time `at`. A new key starts at 0. A closed key takes only those
+// increments that are at or before its closing.
+pub fn Tallies.add(edit self, key: K, amount: Int, at: Moment)
+    fails NegativeIncrement | TooLate<K> | Overflow {
   spec sum = (old self).total(key) + amount
+  spec is_late = (old self).closed_at(key) is some(closing) and at > closing
 
-  claim fails == (amount < 0 or sum > Int.max_value())
+  claim fails == (amount < 0 or is_late or sum > Int.max_value())
   claim if fails { identical(self, old self) } else { @totals.get(key) == sum }
   claim every other: K {
     other == key or @totals.get(other) == (old @totals).get(other)
@@ -71,11 +90,14 @@ pub fn Tallies.add(edit self, key: K, amount: Int, at: Moment) fails NegativeInc
   }
 
   claim if succeeds { @history == old @history + [Increment { key, amount, at }] }
+  claim identical(@closed, old @closed)
 
   if amount < 0 { fail NegativeIncrement { amount } }
+  if @closed.get(key) is some(closing) and at > closing { fail TooLate<K> { key } }
   level_before = @ladder.level
   proof ladder_is_true(@scale, @history, @totals, @ladder)
-  credit(@scale, edit @totals, edit @ladder, key, amount)
+  position = credit(@scale, edit @totals, edit @ladder, key, amount)
+  @latest.record(position, at)
   if @ladder.level > level_before { @raised_at = at }
   if @history.last() is some(last) and at < last.at { @is_in_order = false }
   @history.push(Increment { key, amount, at })
@@ -94,11 +116,46 @@ pub fn Tallies.add(edit self, key: K, amount: Int, at: Moment) fails NegativeInc
   }
 }
 
-// Adds all of `other`'s increments, each to the same key here. It takes time and memory in
-// proportion to how many there are, so merge the smaller tracker into the larger.
-pub fn Tallies.merge(edit self, other: Tallies<K>) fails DifferentScales | Overflow {
+// Closes a key at the time `at`, unless it was closed earlier. From then on no plan tops it up, and
+// it takes no increment that's later than its closing. It needn't have been added.
+pub fn Tallies.close(edit self, key: K, at: Moment) fails TooLate<K> {
+  claim fails == has_increment_after(old @history, key, at)
+  claim if fails {
+    identical(self, old self)
+  } else {
+    @closed_at(key) == earlier((old self).closed_at(key), at)
+  }
+
+  claim every other: K {
+    other == key or @closed_at(other) == (old self).closed_at(other)
+  }
+
+  // Levels, totals, goals and dates come from the other fields.
+  claim identical(self, Tallies<K> { ..old self, closed: @closed })
+
+  @check_closing(key, at)
+  close_by(edit @closed, key, at)
+}
+
+// Returns when a key was closed, or none if it hasn't been.
+pub fn Tallies.closed_at(self, key: K) -> Moment? { @closed.get(key) }
+
+// Fails if a key has an increment that's later than a closing.
+fn Tallies.check_closing(self, key: K, closing: Moment) fails TooLate<K> {
+  claim fails == has_increment_after(@history, key, closing)
+
+  if @latest.is_after(@totals.position(key), closing) { fail TooLate<K> { key } }
+}
+
+// Adds all of `other`'s increments and closings, each to the same key here. It takes time and
+// memory in proportion to how many there are, so merge the smaller tracker into the larger.
+pub fn Tallies.merge(edit self, other: Tallies<K>) fails DifferentScales | TooLate<K> | Overflow {
+  spec is_late =
+    not (is_on_time(old @history, other.closed) and is_on_time(other.history, old @closed))
+
   claim fails
     == (old @scale != other.scale
+      or is_late
       or any key, amount in other.totals { (old self).total(key) + amount > Int.max_value() })
   claim if fails { identical(self, old self) }
   claim if succeeds {
@@ -111,10 +168,23 @@ pub fn Tallies.merge(edit self, other: Tallies<K>) fails DifferentScales | Overf
   claim @level() >= (old self).level() and identical(@scale, old @scale)
   claim if succeeds { @level() >= other.level() }
   claim if succeeds { @history == old @history + other.history }
+  claim if succeeds {
+    every key: K {
+      @closed_at(key) == earlier((old self).closed_at(key), other.closed_at(key))
+    }
+  }
 
   if @scale != other.scale { fail DifferentScales {} }
 
+  // Both loops go through the keys of `other`, so that a small merge into a large tally is quick.
+  for key, closing in other.closed { @check_closing(key, closing) }
+  for key, _ in other.totals {
+    if @closed.get(key) is some(closing) { other.check_closing(key, closing) }
+  }
+
   credit_all(@scale, edit @totals, edit @ladder, other.totals)
+  @latest.merge(@totals, other.latest, other.totals)
+  close_all(edit @closed, other.closed)
   proof true_totals_add_up(old @totals, @history, other.totals, other.history, @totals)
   @history.extend(other.history)
   @is_in_order = false

@@ -31,14 +31,14 @@ pub spec fn crosses<K: Key>(totals: Map<K, Int>, key: K, amount: Int, threshold:
   }
 }
 
-// Adds to a key's total. A new key starts at 0.
+// Adds to a key's total, and returns the key's position. A new key starts at 0.
 pub fn credit<K: Key + Copy + Owned>(
   scale: Scale,
   edit totals: Map<K, Int>,
   edit ladder: Ladder,
   key: K,
   amount: Int,
-) fails Overflow {
+) -> ignorable Int fails Overflow {
   require amount >= 0
   proved require is_counted(scale, totals, ladder)
 
@@ -55,13 +55,16 @@ pub fn credit<K: Key + Copy + Owned>(
 
   claim is_counted(scale, totals, ladder) and ladder.level >= old ladder.level
 
-  if edit totals.get(key) is some(total) {
+  if totals.position(key) is some(position) {
+    edit total = totals.value_at(position)
     before = total
     total = before.checked_add(amount) else fail Overflow {}
     ladder.lift(scale.rank(before), scale.rank(total))
+    position
   } else {
     totals.set(key, amount)
     ladder.lift(0, scale.rank(amount))
+    totals.size - 1
   }
 }
 

@@ -2,7 +2,7 @@
 
 import eddington {
   DifferentPrecisions, DifferentScales, KeyedSketch, NegativeIncrement, Overflow, Scale, Scores,
-  Sketch, Tallies,
+  Sketch, Tallies, TooLate,
 }
 
 test "the defaults are those of the README" {
@@ -28,3 +28,4 @@ expect "{DifferentScales {}}" == "the trackers have different scales"
 expect "{DifferentPrecisions {}}" == "the sketches have different precisions"
 expect "{NegativeIncrement { amount: -3 }}" == "the increment -3 is negative"
 expect "{Overflow {}}" == "a total would be too large for an Int"
+expect "{TooLate<Int> { key: 7 }}" == "a key would have an increment later than its closing"

@@ -1,0 +1,100 @@
+// A closed key takes no increment that's later than its closing.
+
+import eddington { DifferentScales, NegativeIncrement, Overflow, Scale, Tallies, TooLate }
+import sim
+import ./model { day }
+
+// Each entry is a key, an amount and a day.
+fn tallies_of(entries: [(Text, Int, Int)], scale: Scale = Scale.standard()) -> Tallies<Text> {
+  var tallies = Tallies<Text>.new(scale)
+  for (key, amount, number) in entries { tallies.add(key, amount, day(number)) }
+  tallies
+}
+
+test "a closed key takes a late upload, but nothing from after its closing" {
+  var tallies = tallies_of([("a", 2, 1), ("b", 1, 2)])
+  tallies.close("b", day(3))
+  tallies.add("b", 1, day(3))
+  expect tallies.level() == 2 and tallies.reached_at() == day(3)
+  expect tallies.add("b", 0, day(4)) fails TooLate { key: "b" }
+  expect tallies.add("b", 0, day(3) + 1us) fails TooLate { key: "b" }
+  expect tallies.add("b", Int.max_value(), day(4)) fails TooLate { key: "b" }
+  expect tallies.add("b", Int.max_value(), day(3)) fails Overflow {}
+  expect tallies.add("b", -1, day(4)) fails NegativeIncrement { amount: -1 }
+  expect tallies.close("b", day(9)) succeeds
+  expect tallies.close("b", day(2)) fails TooLate { key: "b" }
+  expect tallies.total("b") == 2 and tallies.closed_at("b") == day(3)
+  expect tallies.closed_at("a") is none
+}
+
+// Two tallies that closed the key a at different times.
+fn two_sides() -> (Tallies<Text>, Tallies<Text>) {
+  var ours = tallies_of([("a", 2, 1)]), theirs = tallies_of([("a", 1, 4), ("b", 3, 6)])
+  ours.close("a", day(5))
+  theirs.close("a", day(8))
+  (ours, theirs)
+}
+
+test "a merge closes a key at the earlier time" {
+  var (ours, theirs) = two_sides()
+  if each(false, true) { swap(edit ours, edit theirs) }
+  ours.merge(theirs)
+  expect ours.level() == 2 and ours.reached_at() == day(6)
+  expect ours.total("a") == 3 and ours.closed_at("a") == day(5)
+}
+
+test "a merge is refused if one side has an increment after the other's closing" {
+  var (ours, theirs) = two_sides()
+  theirs.add("a", 0, day(7))
+  expect ours.merge(theirs) fails TooLate { key: "a" }
+  expect theirs.merge(ours) fails TooLate { key: "a" }
+  expect ours.totals == Map.of_pairs([("a", 2)]) and ours.closed_at("a") == day(5)
+  expect ours.level() == 1 and ours.reached_at() == day(1)
+  expect theirs.totals == Map.of_pairs([("a", 1), ("b", 3)]) and theirs.closed_at("a") == day(8)
+  expect theirs.level() == 1 and theirs.reached_at() == day(4)
+}
+
+test "a merge is too late after different scales, and before an overflow" {
+  scale = each(Scale.standard(), Scale.squares())
+  var ours = tallies_of([("full", Int.max_value(), 1)])
+  var theirs = tallies_of([("full", 1, 1), ("late", 0, 7)], scale)
+  ours.close("late", day(5))
+  if each(false, true) { swap(edit ours, edit theirs) }
+  if scale == Scale.standard() {
+    expect ours.merge(theirs) fails TooLate { key: "late" }
+  } else {
+    expect ours.merge(theirs) fails DifferentScales {}
+  }
+}
+
+test "a call that overflows leaves no closing, and no time that would stop one" {
+  var ours = tallies_of([("full", Int.max_value(), 1)]), theirs = tallies_of([("full", 1, 9)])
+  theirs.close("other", day(9))
+  expect ours.add("full", 1, day(9)) fails Overflow {}
+  expect ours.merge(theirs) fails Overflow {}
+  expect ours.closed_at("other") is none
+  expect ours.close("full", day(1)) succeeds
+}
+
+test "closing a key doesn't make it exist" {
+  var tallies = tallies_of([("a", 0, 1)], Scale.listed([0, 0]))
+  tallies.close("z", day(5))
+  expect tallies.level() == 1 and not tallies.totals.has("z")
+  expect tallies.add("z", 0, day(6)) fails TooLate { key: "z" }
+  tallies.add("z", 0, day(4))
+  expect tallies.level() == 2 and tallies.reached_at() == day(4)
+}
+
+// A sort would have to copy the history, so an answer that allocates nothing didn't take one.
+test "input in order is dated without a sort, whenever its keys are closed" {
+  var tallies = Tallies<Int>.new()
+  for n in 0..50 {
+    tallies.add(n, 10, day(n))
+    tallies.close(n, day(900 - n))
+    tallies.close(-1 - n, day(-n))
+    expect tallies.add(-1 - n, 1, day(1 - n)) fails TooLate { key: -1 - n }
+    expect sim.bytes_allocated(() => { _ = tallies.reached_at() }) == 0
+  }
+
+  expect tallies.level() == 10 and tallies.reached_at() == day(9)
+}
