@@ -286,18 +286,18 @@ pub fn Tallies.cheapest_plan(self) -> Plan<K>? {
 }
 
 // Returns the increments that reach any level with the smallest sum, or none if it has no goal. It
-// looks at every key.
+// leaves closed keys as they are, and looks at every key.
 pub fn Tallies.cheapest_plan_for(self, level: Int) -> Plan<K>? {
   claim if result is some(plan) {
-    @goal_for(level) == plan.goal and meets_its_goal(plan, @totals)
+    @goal_for(level) == plan.goal and meets_its_goal(plan, @totals, @closed)
   } else {
     @goal_for(level) is none
   }
 
-  // However else the totals grow to that level, at least as much is added to them.
+  // However else the open keys grow to that level, at least as much is added to them.
   claim if result is some(plan) {
     every later: Map<K, Int> {
-      if can_grow_into(@totals, later) and reaches(@scale, later.values(), level) {
+      if can_grow_into(@totals, @closed, later) and reaches(@scale, later.values(), level) {
         later.values().sum() - @totals.values().sum() >= plan.cost
       }
     }
@@ -308,5 +308,5 @@ pub fn Tallies.cheapest_plan_for(self, level: Int) -> Plan<K>? {
     count_from(totals, goal.threshold) == count_toward(@scale, totals.values(), goal.level)
   }
 
-  cheapest(@totals, goal)
+  cheapest(@totals, @closed, goal)
 }

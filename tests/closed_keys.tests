@@ -1,14 +1,32 @@
-// A closed key takes no increment that's later than its closing.
+// A closed key takes no increment that's later than its closing, and no plan tops it up.
 
-import eddington { DifferentScales, NegativeIncrement, Overflow, Scale, Tallies, TooLate }
+import eddington { DifferentScales, Goal, NegativeIncrement, Overflow, Scale, Tallies, TooLate }
 import sim
-import ./model { day }
+import ./model { day, describe }
 
 // Each entry is a key, an amount and a day.
 fn tallies_of(entries: [(Text, Int, Int)], scale: Scale = Scale.standard()) -> Tallies<Text> {
   var tallies = Tallies<Text>.new(scale)
   for (key, amount, number) in entries { tallies.add(key, amount, day(number)) }
   tallies
+}
+
+test "a plan leaves out the days that are over" {
+  var rides = tallies_of([("mon", 3, 1), ("tue", 3, 2), ("wed", 5, 3), ("thu", 1, 4)])
+  expect rides.level() == 3 and rides.reached_at() == day(3)
+  expect describe(rides.cheapest_plan()) == "mon+1, tue+1, thu+3, 0 new, cost 5"
+
+  for at, name in ["mon", "tue", "wed"] { rides.close(name, day(at + 1)) }
+  expect rides.level() == 3 and rides.reached_at() == day(3)
+  expect rides.next() == Goal { level: 4, threshold: 4, missing: 3 }
+  expect describe(rides.cheapest_plan()) == "thu+3, 2 new, cost 11"
+  expect describe(rides.cheapest_plan_for(5)) == "thu+4, 3 new, cost 19"
+}
+
+test "a closed key doesn't take a tie's last place, however far off its closing is" {
+  var tallies = tallies_of([("a", 1, 1), ("b", 1, 1), ("c", 1, 1), ("d", 1, 1)])
+  tallies.close("a", day(each(1, 6_000_000)))
+  expect describe(tallies.cheapest_plan()) == "b+1, c+1, 0 new, cost 2"
 }
 
 test "a closed key takes a late upload, but nothing from after its closing" {
@@ -41,6 +59,7 @@ test "a merge closes a key at the earlier time" {
   ours.merge(theirs)
   expect ours.level() == 2 and ours.reached_at() == day(6)
   expect ours.total("a") == 3 and ours.closed_at("a") == day(5)
+  expect describe(ours.cheapest_plan_for(4)) == "b+1, 3 new, cost 13"
 }
 
 test "a merge is refused if one side has an increment after the other's closing" {
@@ -80,6 +99,7 @@ test "closing a key doesn't make it exist" {
   var tallies = tallies_of([("a", 0, 1)], Scale.listed([0, 0]))
   tallies.close("z", day(5))
   expect tallies.level() == 1 and not tallies.totals.has("z")
+  expect describe(tallies.cheapest_plan_for(2)) == "1 new, cost 0"
   expect tallies.add("z", 0, day(6)) fails TooLate { key: "z" }
   tallies.add("z", 0, day(4))
   expect tallies.level() == 2 and tallies.reached_at() == day(4)
