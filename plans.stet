@@ -70,12 +70,22 @@ internal fn cheapest<K: Key + Copy + Owned>(
   claim result.goal == goal and meets_its_goal(result, totals, closed)
   claim every later: Map<K, Int> {
     if can_grow_into(totals, closed, later)
-        and count_from(later, goal.threshold) >= count_from(totals, goal.threshold) + goal.missing {
+        and (goal.missing == 0
+          or count_from(later, goal.threshold)
+            >= count_from(totals, goal.threshold) + goal.missing) {
       later.values().sum() - totals.values().sum() >= result.cost
     }
   }
 
-  if goal.missing == 0 { return Plan { goal, top_ups: [], new_keys: 0, cost: 0 } }
+  if goal.missing == 0 {
+    prove every later: Map<K, Int> {
+      if can_grow_into(totals, closed, later) { later.values().sum() >= totals.values().sum() }
+    } by {
+      growth_costs_the_price(totals, closed, later, goal.threshold, 0)
+    }
+
+    return Plan { goal, top_ups: [], new_keys: 0, cost: 0 }
+  }
 
   price = dearest_top_up(totals, closed, goal)
   var top_ups = top_ups_within(totals, closed, goal, price)

@@ -2,8 +2,9 @@
 
 import ./eddington { TooLate }
 import ./keyed_sketch { KeyedSketch }
-import ./levels { Overflow, count_toward, has_done, is_level }
+import ./levels { Goal, Overflow, count_toward, is_goal_for, is_level, reaches }
 import ./scale { Positive, Scale }
+import ./select { count_from }
 import ./tallies { Tallies }
 import ./totals { NegativeIncrement }
 
@@ -38,20 +39,34 @@ proof fn place_meets_if_enough_do(scale: Scale, sorted: [Int], place: Int) {
   claim scale.meets(sorted[place - 1], place) == (count_toward(scale, sorted, place) >= place)
 }
 
-// Making the increments that a plan lists raises the level by one. `unused` supplies the new keys.
-fn follow_plan<K: Key + Copy + Owned>(edit tallies: Tallies<K>, unused: [K], at: Moment)
-    fails NegativeIncrement | TooLate<K> | Overflow {
-  spec has_enough_keys = unused.size > (old tallies).level()
-    and unused.all_distinct(key => key)
-    and every key in unused { not (old tallies.totals).has(key) }
+// More finished scores reach a goal's level just when `missing` of them reach its threshold.
+pub proof fn goal_is_just_enough(scale: Scale, scores: [Int], goal: Goal, more: [Int]) {
+  require is_goal_for(scale, scores, goal.level, goal)
 
-  claim if has_enough_keys and (old tallies).next() is not none {
-    succeeds and tallies.level() == (old tallies).level() + 1
+  claim reaches(scale, scores + more, goal.level)
+    == (more.count(score => score >= goal.threshold) >= goal.missing)
+}
+
+// Making the increments that a plan lists gives the level that was named, unless the level was
+// higher already. None of them is refused, whatever its time. `unused` supplies the new keys.
+fn follow_plan<K: Key + Copy + Owned>(edit tallies: Tallies<K>, level: Int, unused: [K], at: Moment)
+    fails NegativeIncrement | TooLate<K> | Overflow {
+  spec has_enough_keys = unused.size >= level
+    and unused.all_distinct(key => key)
+    and every key in unused {
+      not (old tallies.totals).has(key) and (old tallies).closed_at(key) is none
+    }
+
+  claim if has_enough_keys and (old tallies).goal_for(level) is not none {
+    succeeds and tallies.level() == max(level, (old tallies).level())
   }
 
-  plan = tallies.cheapest_plan() else return
+  plan = tallies.cheapest_plan_for(level) else return
+  spec counted = count_from(tallies.totals, plan.goal.threshold)
   for done, top_up in plan.top_ups {
-    invariant has_done(plan.goal, done, tallies.level(), tallies.next())
+    invariant identical(tallies.scale, old tallies.scale)
+    invariant done > 0 or tallies.level() == (old tallies).level()
+    invariant count_from(tallies.totals, plan.goal.threshold) == counted + done
     invariant every later in done..plan.top_ups.size {
       tallies.totals.get(plan.top_ups[later].key)
         == (old tallies.totals).get(plan.top_ups[later].key)
@@ -61,8 +76,10 @@ fn follow_plan<K: Key + Copy + Owned>(edit tallies: Tallies<K>, unused: [K], at:
   }
 
   for done in 0..plan.new_keys {
+    invariant identical(tallies.scale, old tallies.scale)
+    invariant plan.goal.missing > 0 or tallies.level() == (old tallies).level()
     invariant if has_enough_keys {
-      has_done(plan.goal, plan.top_ups.size + done, tallies.level(), tallies.next())
+      count_from(tallies.totals, plan.goal.threshold) == counted + plan.top_ups.size + done
     }
 
     invariant if has_enough_keys {
@@ -71,6 +88,22 @@ fn follow_plan<K: Key + Copy + Owned>(edit tallies: Tallies<K>, unused: [K], at:
 
     tallies.add(unused[done], max(plan.goal.threshold, 0), at)
   }
+
+  // Just `level` keys have reached its threshold, which is too few for a higher level.
+  prove if has_enough_keys and plan.goal.missing > 0 { tallies.level() == level } by {
+    prove counted == count_toward(tallies.scale, (old tallies.totals).values(), level)
+    prove count_from(tallies.totals, plan.goal.threshold)
+      == count_toward(tallies.scale, tallies.totals.values(), level)
+    just_enough_make_the_level(tallies.scale, tallies.totals.values(), level, tallies.level())
+  }
+}
+
+proof fn just_enough_make_the_level(scale: Scale, scores: [Int], named: Int, level: Int) {
+  require named >= 1, count_toward(scale, scores, named) == named, is_level(scale, scores, level)
+
+  claim level == named
+
+  prove if level > named { count_toward(scale, scores, level) <= named }
 }
 
 // Generic code is proved for the types that it's used with, so this uses it with Int and Text keys.
@@ -84,7 +117,7 @@ fn use_key<K: Key + Copy + Owned>(scale: Scale, key: K, amount: Int, at: Moment)
   tallies.add(key, amount, at)
   tallies.close(key, at)
   tallies.merge(tallies)
-  follow_plan(edit tallies, [key], at)
+  follow_plan(edit tallies, amount, [key], at)
   sketch.add(key, amount, at)
   sketch.merge(sketch)
   _ = (

@@ -89,6 +89,13 @@ pub fn Tallies.add(edit self, key: K, amount: Int, at: Moment)
     has_done(goal, Int(crosses(old @totals, key, amount, goal.threshold)), @level(), @next())
   }
 
+  claim every threshold: Int {
+    if succeeds {
+      count_from(@totals, threshold)
+        == count_from(old @totals, threshold) + Int(crosses(old @totals, key, amount, threshold))
+    }
+  }
+
   claim if succeeds { @history == old @history + [Increment { key, amount, at }] }
   claim identical(@closed, old @closed)
 

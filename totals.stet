@@ -31,6 +31,17 @@ pub spec fn crosses<K: Key>(totals: Map<K, Int>, key: K, amount: Int, threshold:
   }
 }
 
+// Whether each key of `before` is where it was, and any new ones come after them.
+pub spec fn keeps_positions<K: Key>(totals: Map<K, Int>, before: Map<K, Int>) -> Bool {
+  totals.size >= before.size and every key: K {
+    if before.has(key) {
+      totals.position(key) == before.position(key)
+    } else if totals.position(key) is some(position) {
+      position >= before.size
+    }
+  }
+}
+
 // Adds to a key's total, and returns the key's position. A new key starts at 0.
 pub fn credit<K: Key + Copy + Owned>(
   scale: Scale,
@@ -52,6 +63,8 @@ pub fn credit<K: Key + Copy + Owned>(
   }
 
   claim every other: K { other == key or totals.get(other) == (old totals).get(other) }
+  claim if succeeds { totals.position(key) == result }
+  claim keeps_positions(totals, old totals)
 
   claim is_counted(scale, totals, ladder) and ladder.level >= old ladder.level
 
@@ -99,6 +112,7 @@ pub fn credit_all<K: Key + Copy + Owned>(
   }
 
   claim if more.is_empty() { ladder.level == old ladder.level }
+  claim keeps_positions(totals, old totals)
 
   // Every sum is checked first, so that a refusal changes nothing.
   if more.any((key, amount) => (totals.get(key) else 0).checked_add(amount) is none) {
@@ -107,6 +121,7 @@ pub fn credit_all<K: Key + Copy + Owned>(
 
   for key, amount in more {
     invariant is_counted(scale, totals, ladder) and ladder.level >= old ladder.level
+    invariant keeps_positions(totals, old totals)
     invariant if more.is_empty() { ladder.level == old ladder.level }
     invariant every some_key: K {
       totals.get(some_key)
