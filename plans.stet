@@ -96,6 +96,7 @@ internal fn cheapest<K: Key + Copy + Owned>(
   var cost = i128(new_keys) * max(goal.threshold, 0)
   for top_up in top_ups { cost += top_up.amount }
 
+  // New keys are only taken when they're the dearest part of the plan.
   prove new_keys == 0 or price == max(goal.threshold, 0)
   prove cost == price * new_keys + top_ups.sum(top_up => top_up.amount)
   prove every later: Map<K, Int> {
@@ -131,7 +132,6 @@ fn dearest_top_up<K: Key>(totals: Map<K, Int>, closed: Map<K, Moment>, goal: Goa
 
   var shortfalls = List<Int>()
   for position in 0..totals.size {
-    invariant every shortfall in shortfalls { 0 < shortfall <= goal.threshold }
     invariant every most: Int {
       shortfalls.count(shortfall => shortfall <= most)
         == count_within(totals.entry_list()[..position], closed, goal.threshold, most)

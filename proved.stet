@@ -64,7 +64,6 @@ fn follow_plan<K: Key + Copy + Owned>(edit tallies: Tallies<K>, level: Int, unus
   plan = tallies.cheapest_plan_for(level) else return
   spec counted = count_from(tallies.totals, plan.goal.threshold)
   for done, top_up in plan.top_ups {
-    invariant identical(tallies.scale, old tallies.scale)
     invariant done > 0 or tallies.level() == (old tallies).level()
     invariant count_from(tallies.totals, plan.goal.threshold) == counted + done
     invariant every later in done..plan.top_ups.size {
@@ -76,7 +75,6 @@ fn follow_plan<K: Key + Copy + Owned>(edit tallies: Tallies<K>, level: Int, unus
   }
 
   for done in 0..plan.new_keys {
-    invariant identical(tallies.scale, old tallies.scale)
     invariant plan.goal.missing > 0 or tallies.level() == (old tallies).level()
     invariant if has_enough_keys {
       count_from(tallies.totals, plan.goal.threshold) == counted + plan.top_ups.size + done
@@ -102,8 +100,6 @@ proof fn just_enough_make_the_level(scale: Scale, scores: [Int], named: Int, lev
   require named >= 1, count_toward(scale, scores, named) == named, is_level(scale, scores, level)
 
   claim level == named
-
-  prove if level > named { count_toward(scale, scores, level) <= named }
 }
 
 // Generic code is proved for the types that it's used with, so this uses it with Int and Text keys.

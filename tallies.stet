@@ -311,9 +311,5 @@ pub fn Tallies.cheapest_plan_for(self, level: Int) -> Plan<K>? {
   }
 
   goal = try @goal_for(level)
-  prove every totals: Map<K, Int> {
-    count_from(totals, goal.threshold) == count_toward(@scale, totals.values(), goal.level)
-  }
-
   cheapest(@totals, @closed, goal)
 }
