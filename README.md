@@ -1,5 +1,5 @@
 # eddington
-A Stet package that tracks the largest number n for which n items each reached at least n: a cyclist's Eddington number, or a scholar's h-index. It gives the level, when it was reached and what the next one requires, on any rising scale, and trackers can be merged.
+A Stet package that tracks the largest number n for which n items each reached at least n: a cyclist's Eddington number, or a scholar's h-index. It gives the level, when it was reached and what any other requires, on any rising scale, and trackers can be merged.
 
 Add it to your project with `stet add PATH_TO_THIS_FOLDER local/eddington`, and then:
 
@@ -33,13 +33,13 @@ demo/main.stet is a longer example, with dates, a merge and a sketch.
 | Tracker | Takes | Its level is | It keeps |
 |-|-|-|-|
 | `Scores.new(scale)` | `add(score, at)` | exact | at most 2 × level entries |
-| `Tallies<K>.new(scale)` | `add(key, amount, at)` | exact | every increment, and a total for each key |
+| `Tallies<K>.new(scale)` | `add(key, amount, at)` | exact | every increment and closing, and a total and a time for each key |
 | `Sketch.new(scale, precision = 100)` | `add(score, at)` | low by less than 1 part in `precision` | at most 64 × `precision` counters |
 | `KeyedSketch<K>.new(scale, capacity = 10_000)` | `add(key, amount, at)` | exact while all keys fit, and then perhaps low | at most `capacity` keys, or 2 × level if that's more |
 
 Scores and amounts are Ints, and `at` is a Moment. For fractions, count in a smaller unit: with hundredths of a mile, use `Scale.linear(100, 100)`.
 
-`Tallies` takes memory for each increment, with a copy of its key, since its true date depends on them all. A merge takes time and memory for each one that it brings in. If you can't afford that, use a `KeyedSketch`.
+`Tallies` takes memory for each increment, with a copy of its key, since its true date depends on them all. A merge takes time and memory for each increment and closing that it brings in. If you can't afford that, use a `KeyedSketch`.
 
 When a `KeyedSketch` has too many keys, it keeps the half with the highest totals and forgets the rest. There's no bound on how low its level may be. It does well when some keys are much busier than the rest, and badly when each key is forgotten before its next increment. Its `total(key)` is what a key has been given since it was last forgotten, and its level and goal go by that. Give it a capacity many times the level that you expect.
 
@@ -52,11 +52,55 @@ When a `KeyedSketch` has too many keys, it keeps the half with the highest total
 
 **A sketch's date can be very late after a merge, or after input that's out of order.** A sketch dates a new level by the latest time that it has seen, even that of a score which counts toward nothing. So one mistyped year dates every later level.
 
-`Tallies` also has `total(key)`, the Map `totals`, and `cheapest_plan()`. A `Plan` has the `top_ups` for keys that exist, how many `new_keys` are needed too, and the `cost` of it all.
+`Tallies` also has `total(key)`, the Map `totals`, and `cheapest_plan()` for the next level. A `Plan` has the `top_ups` for keys that exist, how many `new_keys` are needed too, and the `cost` of it all.
 
-An `add` takes constant or logarithmic time, amortized. `Scores.reached_at` takes time in proportion to the level, and `cheapest_plan` to the number of keys. `Tallies.reached_at` answers at once as long as the increments have come in order of time (ties are fine), with no merge. Otherwise each call sorts a copy of them all, so ask once, after a batch. `Sketch.merge` goes through the counters of both sides, however small the other one is.
+An `add` or a `close` takes constant or logarithmic time, amortized. `Scores.reached_at` and `Scores.goal_for` take time in proportion to the level that you have. `Tallies.goal_for` and the plans go through the keys, however high the level that you name. `Tallies.reached_at` answers at once as long as the increments have come in order of time (ties are fine), with no merge, whatever you've closed. Otherwise each call sorts a copy of them all, so ask once, after a batch. `Sketch.merge` goes through the counters of both sides, however small the other one is.
 
-A call that's refused changes nothing. `merge` fails with `DifferentScales` or `DifferentPrecisions`, a keyed `add` with `NegativeIncrement`, and either with `Overflow` if a total or a count would outgrow an Int.
+A call that's refused changes nothing. `merge` fails with `DifferentScales` or `DifferentPrecisions`, a keyed `add` with `NegativeIncrement`, and either with `Overflow` if a total or a count would outgrow an Int. `Tallies` can also fail with `TooLate`, as below.
+
+## Far goals and closed keys
+Only the exact trackers have these.
+
+```stet
+import local/eddington { Tallies, TooLate }
+
+fn end_of_day(number: Int) -> Moment { Moment.epoch() + 24h * number }
+
+fn main() {
+  var days = Tallies<Text>.new()
+  for at, (name, miles) in [("mon", 3), ("tue", 3), ("wed", 5)] {
+    days.add(name, miles, end_of_day(at + 1) - 6h)
+    days.close(name, end_of_day(at + 1))
+  }
+
+  days.add("thu", 1, end_of_day(4) - 15h)
+
+  goal = days.goal_for(100) else return
+  Console.print("{goal.missing} more days of {goal.threshold}")  // 100 more days of 100
+
+  // Monday and Tuesday are nearer to 5 miles than Thursday is, but they're over.
+  plan = days.cheapest_plan_for(5) else return
+  for top_up in plan.top_ups { Console.print("{top_up.key} needs {top_up.amount}") }  // thu needs 4
+  Console.print("and {plan.new_keys} new days")  // and 3 new days
+
+  // Monday's ride can be uploaded late, but Thursday's can't go to Monday.
+  days.add("mon", 2, end_of_day(1) - 1h)
+  days.add("mon", 2, end_of_day(4) - 1h) catch TooLate(refusal) {
+    Console.print("{refusal.key} is over")  // mon is over
+  }
+}
+```
+
+| Call | What it does |
+|-|-|
+| `goal_for(level)` | Returns the `Goal` of any level, in `Scores` or `Tallies`. For one that you have, `missing` is 0. It's none below level 1 or past the top of the scale. |
+| `cheapest_plan_for(level)` | Returns the `Plan` for that goal, in `Tallies`. For a level that you have, it's empty and costs 0. |
+| `close(key, at)` | Closes a key of `Tallies` for good, or moves its closing earlier. The key needn't have been added, and closing doesn't make it exist. |
+| `closed_at(key)` | Returns when a key was closed, or none. |
+
+No plan tops up a closed key, whatever its closing time, and a plan's new keys have to be ones that were neither added nor closed. A closed key still counts toward levels, goals and dates. After a merge, a key is closed if it was on either side, at the earlier time.
+
+An `add`, a `close` or a `merge` fails with `TooLate` if it would leave a key with an increment later than its closing, even one of 0. The failure's `key` is the one at fault, or any one of several. It comes after `NegativeIncrement` or `DifferentScales`, and before `Overflow`. Its type is `TooLate<K>`, and Stet lets a function fail with that for only one K. So a function that uses tallies with two types of key has to catch it for one of them.
 
 ## Scales
 Level n takes n items that each reached the threshold of level n.
@@ -86,11 +130,17 @@ Dates:
 - `Tallies` gives the first moment by which its increments reach its level, counting each one at or before that moment, in whatever order they came, also after merges. A key counts from its earliest increment, even one of 0.
 - The sketches never give a date by which the real scores or totals hadn't reached the level. It's always a time that they were given: the latest that they had seen when the level rose. After a merge, a level that one side had keeps that side's date, or the earlier one if both had it.
 
-The next level:
-- The goal of `Scores` and `Tallies` says exactly how many items are missing. Any tracker's goal is none only if no score could count toward the next level.
+Goals and plans:
+- A goal of `Scores` or `Tallies`, for any level, says exactly how many items are missing, and that's 0 just if you have the level. Naming the next level gives the same goal and plan as `next` and `cheapest_plan`.
+- Any tracker's goal is none only if its level is below 1, or no score could count toward it. There's a plan just when there's a goal.
 - Each score that meets a `Sketch`'s goal leaves one fewer missing, and the last one raises the level. So does each key whose `total` in a `KeyedSketch` reaches the threshold, whatever else is added meanwhile.
 - A sketch's goal is always enough for the real level. But a `KeyedSketch` may not show a level that takes increments which it forgot.
-- Making a plan's increments raises the level by one, they add up to its `cost`, and no increments with a smaller sum would do.
+- A plan tops up no closed key. Its increments are all accepted, and give the level that you named, unless yours was higher. They add up to its `cost`, and no increments with a smaller sum would do without adding to a closed key.
+
+Closed keys:
+- A closed key never has an increment later than its closing, in any order of adds, closings and merges. A call that would give it one is refused.
+- A key's closing is the earliest that was accepted, on either side of a merge.
+- `close` changes nothing but that key's closing, so no level, total, goal or date.
 
 The rest:
 - Between calls, `Scores` keeps at most 2 × level entries, `Sketch` 64 × `precision` counters, and `KeyedSketch` `capacity` keys, or 2 × level if that's more.
@@ -103,9 +153,9 @@ The proofs cover calls that return, and keys of Int and Text. They don't rule ou
 A precision, a capacity and a linear scale's numbers have to be at least 1. Some indexes, sums and internal conditions are checked too. Any of these panics if it fails.
 
 ## What's only tested
-- That `Tallies` dates input in order without a sort, and that a `KeyedSketch`'s memory doesn't grow with its stream.
-- The order of a plan's top-ups, and that the oldest of the keys that tie is picked.
+- That `Tallies` dates input in order without a sort, whatever is closed, and that a `KeyedSketch`'s memory doesn't grow with its stream.
+- The order of a plan's top-ups, that the oldest of the keys that tie is picked, and that a key which exists is picked before a new one.
 - That a `KeyedSketch` treats keys that tie alike (each is about as likely to stay), that it frees the memory of those it forgets, and that small increments to one key at a time get to its goal.
-- Which scales count as the same, which failure a refused call gives and what it says, and the defaults.
+- Which scales count as the same, which failure a refused call gives, what it says and which key it names, and the defaults.
 
-Most are compared with a slow model that keeps and sorts everything, on short streams with many ties and on wide ones with hundreds of keys and amounts of every size. test/large.stet runs streams of two million scores through each tracker, checks the answers, and prints the times. test/long_history.stet dates two million increments in order, backwards, shuffled and merged, and allows 10 seconds for each.
+Most are compared with a slow model that keeps and sorts everything, on short streams with many ties and on wide ones with hundreds of keys and amounts of every size. test/large.stet runs streams of two million scores through each tracker, checks the answers, and prints the times. test/long_history.stet dates two million increments in order, backwards, shuffled and merged, and allows 10 seconds for each. test/closed_keys.stet closes a million keys, merges them and plans for the highest level, with the same limit.
