@@ -1,20 +1,23 @@
 # Notes
 
 ## Open questions
-None.
+- May a `Sketch`'s far goal have a higher threshold than the scale gives that level? I took it that it may. A `Sketch` rounds scores down, so 1,001 scores of 1,001 only show level 1,000. To keep rule 5, the goal for 1,001 asks for scores of 1,008. The ticket's cases have no such level.
+- What should a `Sketch` say of a level that it would take more scores to show than an Int can count? That's only near the top of a scale with billions of levels. It says that the largest Int is missing, which is enough for the real level. The other choice is to give no goal.
 
 ## Rules that must always hold
 1. My exact level is the one that I'd get by sorting all my scores, also after merges.
 2. My level never falls as I add scores or merge.
 3. A finished score is only thrown away if it can't count toward any higher level.
 4. An approximate level is never higher than my real one.
-5. Doing what a goal or a plan asks gets me to its level, be that the next one or one that I named. With an exact form, nothing less would without adding to a closed key. A `KeyedSketch` goes by what it has kept, which `total` gives. Meeting its goal by those totals raises the level that it shows. Meeting it by the real totals raises the real level to the goal's, if it wasn't there already.
+5. Doing what a goal or a plan asks gets me to its level, be that the next one or one that I named. With an exact form, nothing less would without adding to a closed key. Adding the scores that a `Sketch` asks for makes it show that level (but see the second open question). A `KeyedSketch` goes by what it has kept, which `total` gives. Meeting its goal by those totals raises the level that it shows. Meeting it by the real totals raises the real level to the goal's, if it wasn't there already.
 6. I'm never told that I reached a level before I really had, by any tracker.
 7. A call that's refused changes nothing, and has no effect on any later date.
 8. An exact tracker tells me when I really reached my level, however my input was ordered, split or merged.
 9. A sketch stays within its limit on memory, however long my stream is.
 10. A closed key never has an increment later than its closing, however I order my adds, closings and merges.
 11. Closing a key changes no level, total, goal or date.
+12. A sketch's goal never tells me that I'm nearer to a level than I really am.
+13. Asking for a goal changes nothing.
 
 ## Other rules
 - There's one approximate form for each kind of stream: `Sketch` for finished scores, and `KeyedSketch` for increments. The owner has settled this, and rule 5.
@@ -30,7 +33,8 @@ None.
 - Keys that tie for a `KeyedSketch`'s last places draw lots. The seed is fixed, so the same calls always give the same answers.
 - A `KeyedSketch` only refuses an overflow of the totals that it has kept.
 - A plan lists its smallest top-ups first. Of keys that tie, it picks the one that was added first. A key that exists is chosen before a new one that costs the same.
-- A level that I already have lacks nothing, and its plan is empty. One below 1 or past the top of the scale has no goal and no plan.
+- Past its next level, a `Sketch` asks for the lowest score that it wouldn't round below the level that I named. If the scale ends before there is one, it asks for the level's own threshold, and for enough scores to climb the last levels one at a time.
+- A level that I already have lacks nothing, and its plan is empty. For a sketch, that's a level that it shows, or a lower one. One below 1 or past the top of the scale has no goal and no plan.
 - No plan tops up a closed key, whatever its closing time. A plan's new keys have been neither added nor closed.
 - A key is closed at the earliest of its closings, on either side of a merge. Closing a key doesn't make it exist.
 - An add, a closing or a merge that would break rule 10 is refused as too late, even for an increment of 0. That failure comes after a negative increment or different scales, and before an overflow.
