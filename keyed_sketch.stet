@@ -16,7 +16,7 @@ import ./levels {
 }
 import ./scale { DifferentScales, Positive, Scale }
 import ./select { are_highest, count_from, highest }
-import ./totals { NegativeIncrement, credit, credit_all, crosses, is_counted }
+import ./totals { NegativeIncrement, credit, credit_all, crosses, goal_of, is_counted }
 
 // Keeps at most `capacity` keys, or twice its level if that's more. It's exact until it has seen
 // more keys than that.
@@ -213,6 +213,10 @@ pub fn KeyedSketch.next(self) -> Goal? {
 
   goal_after(@scale, @ladder.level, @ladder.ahead)
 }
+
+// Returns what the sketch needs to show any level, or none below level 1 or past the top of the
+// scale. Like `next`, it goes by `total`. It looks at every key that was kept.
+pub fn KeyedSketch.goal_for(self, level: Int) -> Goal? { goal_of(@scale, @totals, level) }
 
 // Whether a key has this total, or was forgotten. That takes being short of the next level, and
 // being crowded out by half the capacity, none of them with a lower total.

@@ -14,7 +14,7 @@ import ./levels {
 import ./plans { Plan, can_grow_into, cheapest, meets_its_goal }
 import ./scale { DifferentScales, Positive, Scale }
 import ./select { count_from }
-import ./totals { NegativeIncrement, credit, credit_all, crosses, is_counted }
+import ./totals { NegativeIncrement, credit, credit_all, crosses, goal_of, is_counted }
 
 // Keeps a total for every key, since any of them may yet grow to matter. It keeps every increment
 // too, since any of them may turn out to date the level once older ones arrive.
@@ -280,9 +280,7 @@ pub fn Tallies.goal_for(self, level: Int) -> Goal? {
   claim if result is some(goal) { (goal.missing == 0) == (level <= @level()) }
   claim if level == @level() + 1 { result == @next() }
 
-  threshold = try @scale.threshold(level)
-  counted = @totals.count((_, total) => total >= threshold)
-  Goal { level, threshold, missing: max(level - counted, 0) }
+  goal_of(@scale, @totals, level)
 }
 
 // Returns the cheapest plan for the next level, or none at the top of the scale.

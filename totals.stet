@@ -1,7 +1,7 @@
 // A total for each key, with the ladder that counts them. Both keyed trackers keep these.
 
 import ./ladder { Ladder }
-import ./levels { Overflow, count_toward, higher_totals_count_as_many, reaches }
+import ./levels { Goal, Overflow, count_toward, higher_totals_count_as_many, reaches }
 import ./scale { Positive, Scale }
 
 // An increment can't be negative, since a level never falls.
@@ -20,6 +20,13 @@ pub spec fn is_counted<K: Key>(scale: Scale, totals: Map<K, Int>, ladder: Ladder
         ladder.at_least(higher) == count_toward(scale, totals.values(), higher)
       }
     }
+}
+
+// Returns what the totals lack for any level, or none below level 1 or past the top of the scale.
+pub fn goal_of<K: Key>(scale: Scale, totals: Map<K, Int>, level: Int) -> Goal? {
+  threshold = try scale.threshold(level)
+  counted = totals.count((_, total) => total >= threshold)
+  Goal { level, threshold, missing: max(level - counted, 0) }
 }
 
 // Whether an increment brings a key to a threshold that it hadn't reached.
