@@ -8,6 +8,19 @@ pub fn round_down(rank: Positive, precision: Positive) -> Int {
   claim result <= rank and (rank - result) * precision < rank
   claim is_round(result, precision)
 
+  rank - rank % step_at(rank, precision)
+}
+
+// Returns the lowest rank that isn't rounded down below this one, or none if no Int is that high.
+pub fn round_up(rank: Positive, precision: Positive) -> Int? {
+  step = step_at(rank, precision)
+  if rank % step == 0 { rank } else { (rank - rank % step).checked_add(step) }
+}
+
+// Returns how far apart the round ranks on each side of this one are.
+fn step_at(rank: Positive, precision: Positive) -> Int {
+  claim result >= 1 and is_round(rank - rank % result, precision)
+
   most = rank / precision
   var step = 1
   spec var bits = 0
@@ -19,7 +32,7 @@ pub fn round_down(rank: Positive, precision: Positive) -> Int {
   }
 
   proof doubles_are_round(rank / step, bits, precision)
-  rank - rank % step
+  step
 }
 
 // Whether a rank is a number below 2 * precision, times a power of two.
