@@ -21,6 +21,18 @@ spec fn sum_from(counts: Map<Int, Int>, rank: Int) -> Int {
   counts.entry_list().sum(entry => if entry.key >= rank { entry.value } else { 0 })
 }
 
+// Works out `at_least`, in one pass through the counts.
+pub fn Ladder.count_from(self, rank: Int) -> Int { add_up_from(@counts, rank) }
+
+fn add_up_from(counts: Map<Int, Int>, lowest: Int) -> Int {
+  var items = 0
+  for rank, count in counts {
+    if rank >= lowest { items += count }
+  }
+
+  items
+}
+
 pub fn Ladder.new() -> Ladder {
   claim result.level == 0 and every rank: Positive { result.at_least(rank) == 0 }
 
@@ -134,12 +146,7 @@ fn highest_level(counts: Map<Int, Int>, start: Int, items: Int) -> Int {
     invariant low <= high and sum_from(counts, high + 1) <= high
 
     middle = high - (high - low) / 2
-    var reached = 0
-    for rank, count in counts {
-      if rank >= middle { reached += count }
-    }
-
-    if reached >= middle { low = middle } else { high = middle - 1 }
+    if add_up_from(counts, middle) >= middle { low = middle } else { high = middle - 1 }
   }
 
   low

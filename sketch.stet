@@ -7,7 +7,7 @@ import ./levels {
   Finished, Goal, Overflow, count_by, count_toward, goal_after, has_done, is_level,
   reached_by_the_latest, reaches, scores_of, times_of,
 }
-import ./rounding { few_counters, is_round, round_down }
+import ./rounding { few_counters, is_round, round_down, round_up }
 import ./scale { DifferentScales, Positive, Scale }
 
 // Merging would silently make the finer sketch as coarse as the other.
@@ -162,4 +162,31 @@ pub fn Sketch.next(self) -> Goal? {
 
   proof @ladder.ahead_is_the_most()
   goal_after(@scale, @ladder.level, @ladder.ahead)
+}
+
+// Returns what the sketch needs to show any level, or none below level 1 or past the top of the
+// scale. The exact level may need less, both in how many scores and in how high they are. It looks
+// at every counter.
+pub fn Sketch.goal_for(self, level: Int) -> Goal? {
+  threshold = try @scale.threshold(level)
+  if level <= @ladder.level { return Goal { level, threshold, missing: 0 } }
+  if level == @ladder.level + 1 { return @next() }
+
+  // A score at the level's own threshold may be rounded below it, so ask for one that won't be.
+  if round_up(level, @precision) is some(rank) and @scale.threshold(rank) is some(higher) {
+    return Goal { level, threshold: higher, missing: level - @ladder.count_from(level) }
+  }
+
+  // The scale ends before there is one. So from `first` on, a score is only counted toward the next
+  // level, and each level takes all of its scores anew.
+  first = max(round_down(level, @precision), @ladder.level + 1)
+  missing = sum_of_levels(first, level) - @ladder.count_from(first)
+
+  // A Goal can't ask for more than the largest Int. That many are enough for the real level.
+  Goal { level, threshold, missing: Int(min(missing, Int.max_value())) }
+}
+
+// Adds up the levels from `first` to `last`.
+fn sum_of_levels(first: Positive, last: Positive) -> i128 {
+  (i128(first) + last) * (last - first + 1) / 2
 }

@@ -1,0 +1,149 @@
+// A sketch of finished scores says what it needs to show any level.
+
+import eddington { Goal, Scale, Sketch }
+import ./model { Rule, day }
+
+// These are coarse enough that most levels lie between two round ranks.
+type Precision = Int where 1 <= it <= 4
+type Level = Int where -1 <= it <= 15
+type Small = Int where -2 <= it <= 40
+
+const six_scores: List<Int> = [12, 7, 7, 3, 1, 30]
+
+fn sketch_of(scores: [Int], scale: Scale = Scale.standard(), precision: Int = 100) -> Sketch {
+  var sketch = Sketch.new(scale, precision)
+  for score in scores { sketch.add(score, day(1)) }
+  sketch
+}
+
+test "a sketch says what any level lacks" {
+  sketch = sketch_of(six_scores)
+  expect sketch.level() == 4 and sketch.goal_for(5) == sketch.next()
+  for (level, missing) in [(5, 1), (7, 3), (12, 10), (31, 31), (4, 0), (1, 0)] {
+    expect sketch.goal_for(level) == Goal { level, threshold: level, missing }
+  }
+
+  expect sketch.goal_for(each(0, -1, Int.min_value())) is none
+}
+
+test "a sketch's goals end at the top of a list" {
+  sketch = sketch_of(six_scores, Scale.listed([5, 10, 10, 42]))
+  expect sketch.level() == 2
+  expect sketch.goal_for(3) == Goal { level: 3, threshold: 10, missing: 1 }
+  expect sketch.goal_for(4) == Goal { level: 4, threshold: 42, missing: 4 }
+  expect sketch.goal_for(5) is none
+}
+
+test "a sketch's goals end at the last square that fits an Int" {
+  sketch = sketch_of(six_scores, Scale.squares())
+  expect sketch.level() == 2
+  expect sketch.goal_for(5) == Goal { level: 5, threshold: 25, missing: 4 }
+  expect sketch.goal_for(3_037_000_499)?.threshold == 9_223_372_030_926_249_001
+  expect sketch.goal_for(3_037_000_500) is none
+}
+
+test "merged sketches count the far scores of both" {
+  var ours = sketch_of([4, 90, 150]), theirs = sketch_of([2, 2, 60, 150])
+  if each(false, true) { swap(edit ours, edit theirs) }
+  ours.merge(theirs)
+  expect ours.level() == 4
+  for (level, missing) in [(60, 56), (100, 98), (151, 151)] {
+    expect ours.goal_for(level) == Goal { level, threshold: level, missing }
+  }
+}
+
+fn up_to(last: Int) -> List<Int> { List.filled_by(last, at => at + 1) }
+
+test "a sketch of rising scores says how many more for 1,000" {
+  sketch = sketch_of(up_to(1200))
+  expect sketch.goal_for(1000) == Goal { level: 1000, threshold: 1000, missing: 799 }
+  expect sketch.goal_for(100) == Goal { level: 100, threshold: 100, missing: 0 }
+}
+
+// Adds scores of one size until the sketch shows a level, and returns how many that took.
+fn scores_until(sketch: Sketch, score: Int, level: Int) -> Int {
+  var later = copy sketch, added = 0
+  while later.level() < level {
+    later.add(score, day(2))
+    added += 1
+  }
+
+  added
+}
+
+test "a far goal asks for scores that won't be rounded below its level" {
+  expect sketch_of(List.filled(1001, 1001)).level() == 1000
+
+  sketch = sketch_of(up_to(1200))
+  expect sketch.goal_for(1001) == Goal { level: 1001, threshold: 1008, missing: 808 }
+  expect scores_until(sketch, 1008, 1001) == 808
+}
+
+test "where every score is rounded below a level, its goal asks for enough to climb level by level" {
+  sketch = sketch_of([1003, 1000, 999], Scale.listed(up_to(1003)))
+  missing = 998 + 1001 + 1002
+  expect sketch.goal_for(1002) == Goal { level: 1002, threshold: 1002, missing }
+  expect scores_until(sketch, each(1002, Int.max_value()), 1002) == missing
+}
+
+test "a goal that would take more scores than an Int can count asks for the largest Int" {
+  most = Int.max_value()
+  (scale, level, threshold) =
+    each((Scale.standard(), most, most), (Scale.linear(2, 2), most / 2, most - 1))
+  sketch = sketch_of([most], scale, each(1, 100))
+  expect sketch.goal_for(level) == Goal { level, threshold, missing: most }
+}
+
+test "a sketch that's fine enough has an exact goal for the highest level" {
+  most = Int.max_value()
+  sketch = sketch_of([most], precision: most)
+  expect sketch.goal_for(most) == Goal { level: most, threshold: most, missing: most - 1 }
+}
+
+// Checks a goal against the exact one, and then meets it.
+fn expect_goal(sketch: Sketch, level: Int, exact: Goal?) {
+  expect sketch.goal_for(sketch.level() + 1) == sketch.next()
+  expect (sketch.goal_for(level) is none) == (exact is none)
+  goal = sketch.goal_for(level) else return
+  least = exact else return
+  expect goal.level == level and goal.threshold >= least.threshold and goal.missing >= least.missing
+  expect goal.missing == scores_until(sketch, goal.threshold, level)
+  if level <= sketch.level() { expect goal == least }
+
+  // A threshold is only raised as far as it has to be.
+  if goal.threshold > least.threshold {
+    expect sketch_of(List.filled(level, goal.threshold - 1), sketch.scale, sketch.precision).level()
+      < level
+  }
+}
+
+test "any goal of a sketch is just enough to show its level, and never nearer than the real one" (
+  rule: Rule,
+  precision: Precision,
+  ours: List<Small>,
+  theirs: List<Small>,
+  level: Level,
+) {
+  all = (ours + theirs).map(score => Int(score))
+  var sketch = sketch_of(all[..ours.size], rule.scale(), precision)
+  expect_goal(sketch, level, rule.goal_for(all[..ours.size], level))
+  sketch.merge(sketch_of(all[ours.size..], rule.scale(), precision))
+  expect_goal(sketch, level, rule.goal_for(all, level))
+}
+
+// Each level is asked for at each point of the way to the top. The thresholds tie in twos or not.
+test "a sketch's goals are just enough near the top of any list" {
+  top = each(1..=11)
+  ties = each(1, 2)
+  thresholds = up_to(top).map(level => level / ties)
+  var sketch = Sketch.new(Scale.listed(thresholds), each(1, 2, 3)), added = 0
+  while sketch.level() < top {
+    for at, threshold in thresholds {
+      level = at + 1
+      expect_goal(sketch, level, Goal { level, threshold, missing: max(level - added, 0) })
+    }
+
+    sketch.add(top, day(1))
+    added += 1
+  }
+}
