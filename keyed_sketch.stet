@@ -12,7 +12,7 @@ import ./increments {
 import ./ladder { Ladder }
 import ./levels {
   Goal, Overflow, count_toward, goal_after, has_done, higher_totals_count_as_many, is_goal,
-  is_level,
+  is_goal_for, is_level,
 }
 import ./scale { DifferentScales, Positive, Scale }
 import ./select { are_highest, count_from, highest }
@@ -90,6 +90,15 @@ pub fn KeyedSketch.add(edit self, key: K, amount: Int, at: Moment)
   // Forgetting never undoes a step toward the goal.
   claim if succeeds and (old self).next() is some(goal) {
     has_done(goal, Int(crosses(old @totals, key, amount, goal.threshold)), @level(), @next())
+  }
+
+  // Nor toward that of any higher level.
+  claim every higher: Positive {
+    if succeeds and higher > @level() and @scale().exact_threshold(higher) is some(threshold) {
+      count_toward(@scale(), @totals.values(), higher)
+        == count_toward(@scale(), (old @totals).values(), higher)
+          + Int(crosses(old @totals, key, amount, threshold))
+    }
   }
 
   if amount < 0 { fail NegativeIncrement { amount } }
@@ -216,7 +225,31 @@ pub fn KeyedSketch.next(self) -> Goal? {
 
 // Returns what the sketch needs to show any level, or none below level 1 or past the top of the
 // scale. Like `next`, it goes by `total`. It looks at every key that was kept.
-pub fn KeyedSketch.goal_for(self, level: Int) -> Goal? { goal_of(@scale, @totals, level) }
+pub fn KeyedSketch.goal_for(self, level: Int) -> Goal? {
+  claim is_goal_for(@scale(), @totals.values(), level, result)
+  claim if result is some(goal) { (goal.missing == 0) == (level <= @level()) }
+  claim if level == @level() + 1 { result == @next() }
+
+  // Whatever was forgotten, the real totals lack no more than it says.
+  claim if result is some(goal) {
+    every totals: Map<K, Int> {
+      if has_true_totals(totals, @history) {
+        count_toward(@scale(), totals.values(), level) + goal.missing >= level
+      }
+    }
+  }
+
+  prove every totals: Map<K, Int> {
+    if has_true_totals(totals, @history) {
+      count_toward(@scale(), totals.values(), level)
+        >= count_toward(@scale(), @totals.values(), level)
+    }
+  } by {
+    higher_totals_count_as_many(@scale(), totals, @totals, level)
+  }
+
+  goal_of(@scale, @totals, level)
+}
 
 // Whether a key has this total, or was forgotten. That takes being short of the next level, and
 // being crowded out by half the capacity, none of them with a lower total.

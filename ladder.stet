@@ -25,6 +25,8 @@ spec fn sum_from(counts: Map<Int, Int>, rank: Int) -> Int {
 pub fn Ladder.count_from(self, rank: Int) -> Int { add_up_from(@counts, rank) }
 
 fn add_up_from(counts: Map<Int, Int>, lowest: Int) -> Int {
+  claim result == sum_from(counts, lowest)
+
   var items = 0
   for rank, count in counts {
     if rank >= lowest { items += count }

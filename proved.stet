@@ -5,6 +5,7 @@ import ./keyed_sketch { KeyedSketch }
 import ./levels { Goal, Overflow, count_toward, is_goal_for, is_level, reaches }
 import ./scale { Positive, Scale }
 import ./select { count_from }
+import ./sketch { Sketch }
 import ./tallies { Tallies }
 import ./totals { NegativeIncrement }
 
@@ -45,6 +46,27 @@ pub proof fn goal_is_just_enough(scale: Scale, scores: [Int], goal: Goal, more: 
 
   claim reaches(scale, scores + more, goal.level)
     == (more.count(score => score >= goal.threshold) >= goal.missing)
+}
+
+// A sketch shows a level once it's given the scores that its goal asks for, whatever others come
+// between them.
+fn follow_goal(edit sketch: Sketch, level: Int, scores: [Int], at: Moment) {
+  claim if (old sketch).goal_for(level) is some(goal)
+      and scores.count(score => score >= goal.threshold) >= goal.missing {
+    sketch.level() >= level
+  }
+
+  goal = sketch.goal_for(level) else return
+  spec rank = sketch.scale.rank(goal.threshold)
+  for done, score in scores {
+    invariant identical(sketch.scale, (old sketch).scale)
+    invariant sketch.lacks(level, rank) <= max(
+      (old sketch).lacks(level, rank) - scores[..done].count(each => each >= goal.threshold),
+      0,
+    )
+
+    sketch.add(score, at)
+  }
 }
 
 // Making the increments that a plan lists gives the level that was named, unless the level was
@@ -128,6 +150,7 @@ fn use_key<K: Key + Copy + Owned>(scale: Scale, key: K, amount: Int, at: Moment)
     sketch.level(),
     sketch.reached_at(),
     sketch.next(),
+    sketch.goal_for(amount),
     sketch.total(key),
   )
 }

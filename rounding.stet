@@ -6,20 +6,28 @@ import ./scale { Positive }
 // twice that rank.
 pub fn round_down(rank: Positive, precision: Positive) -> Int {
   claim result <= rank and (rank - result) * precision < rank
-  claim is_round(result, precision)
+  claim is_round(result, precision) and result == rounded(rank, precision)
 
   rank - rank % step_at(rank, precision)
 }
 
 // Returns the lowest rank that isn't rounded down below this one, or none if no Int is that high.
 pub fn round_up(rank: Positive, precision: Positive) -> Int? {
+  claim if result is some(higher) { higher >= rank and is_round(higher, precision) }
+  claim every higher: Positive {
+    if (higher - (rank - 1)) * precision >= higher { result is some(lowest) and lowest <= higher }
+  }
+
   step = step_at(rank, precision)
   if rank % step == 0 { rank } else { (rank - rank % step).checked_add(step) }
 }
 
 // Returns how far apart the round ranks on each side of this one are.
 fn step_at(rank: Positive, precision: Positive) -> Int {
-  claim result >= 1 and is_round(rank - rank % result, precision)
+  claim result == 1 or (result > 1 and result * precision <= rank)
+  claim rank - rank % result == rounded(rank, precision)
+  claim is_round(rank - rank % result, precision)
+  claim is_round(rank - rank % result + result, precision)
 
   most = rank / precision
   var step = 1
@@ -32,6 +40,8 @@ fn step_at(rank: Positive, precision: Positive) -> Int {
   }
 
   proof doubles_are_round(rank / step, bits, precision)
+  proof doubles_are_round(rank / step + 1, bits, precision)
+  proof rounds_to_a_step(rank, bits, precision)
   step
 }
 
@@ -40,6 +50,40 @@ pub spec fn is_round(rank: Int, precision: Positive) -> Bool {
   decreases rank
 
   rank < 2 * precision or (rank % 2 == 0 and is_round(rank / 2, precision))
+}
+
+// The highest round rank that's no higher than this one.
+pub spec fn rounded(rank: Int, precision: Positive) -> Int {
+  decreases rank
+
+  if rank < 2 * precision { rank } else { 2 * rounded(rank / 2, precision) }
+}
+
+pub proof fn rounding_keeps_order(low: Int, high: Int, precision: Positive) {
+  decreases high
+
+  claim if low <= high { rounded(low, precision) <= rounded(high, precision) }
+  claim rounded(high, precision) >= min(high, 2 * precision)
+
+  if high >= 2 * precision { rounding_keeps_order(low / 2, high / 2, precision) }
+}
+
+pub proof fn round_ranks_stay(rank: Int, precision: Positive) {
+  decreases rank
+
+  claim if is_round(rank, precision) { rounded(rank, precision) == rank }
+
+  if rank >= 2 * precision { round_ranks_stay(rank / 2, precision) }
+}
+
+proof fn rounds_to_a_step(rank: Int, bits: Int, precision: Positive) {
+  require bits >= 0, 0 <= rank < 2 * precision * (1 << bits)
+  require bits == 0 or rank >= precision * (1 << bits)
+  decreases bits
+
+  claim rounded(rank, precision) == rank - rank % (1 << bits)
+
+  if bits > 0 { rounds_to_a_step(rank / 2, bits - 1, precision) }
 }
 
 // Numbers the round ranks in order: 1, 2, 3 and so on.
@@ -80,7 +124,7 @@ spec fn counter_place(rank: Int, level: Int, precision: Positive) -> Int {
 }
 
 proof fn doubles_are_round(small: Int, bits: Int, precision: Positive) {
-  require 0 <= small < 2 * precision, bits >= 0
+  require 0 <= small <= 2 * precision, bits >= 0
 
   claim is_round(small * (1 << bits), precision)
 

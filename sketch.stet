@@ -7,7 +7,9 @@ import ./levels {
   Finished, Goal, Overflow, count_by, count_toward, goal_after, has_done, is_level,
   reached_by_the_latest, reaches, scores_of, times_of,
 }
-import ./rounding { few_counters, is_round, round_down, round_up }
+import ./rounding {
+  few_counters, is_round, round_down, round_ranks_stay, round_up, rounded, rounding_keeps_order,
+}
 import ./scale { DifferentScales, Positive, Scale }
 
 // Merging would silently make the finer sketch as coarse as the other.
@@ -61,6 +63,32 @@ spec fn rounds_to_at_least(rank: Int, lowest: Int, precision: Int) -> Bool {
   (rank - (lowest - 1)) * precision >= rank
 }
 
+// How many more scores of a rank would make it show a level. Once it's past the rank that they're
+// rounded to, each level takes all of its scores anew.
+pub spec fn Sketch.lacks(self, level: Int, rank: Int) -> Int {
+  if level <= @ladder.level { return 0 }
+  first = min(level, max(rounded(rank, @precision), @ladder.level + 1))
+  levels_from(first, level) - @ladder.at_least(first)
+}
+
+spec fn levels_from(first: Int, last: Int) -> Int {
+  decreases last - first
+
+  claim if first <= last { 2 * result == (first + last) * (last - first + 1) }
+  claim if first >= 0 { result >= last }
+
+  if first >= last { last } else { first + levels_from(first + 1, last) }
+}
+
+proof fn later_starts_skip_a_level(first: Int, later: Int, last: Int) {
+  require first >= 0
+  decreases later - first
+
+  claim if first < later <= last { levels_from(first, last) >= first + levels_from(later, last) }
+
+  if first < later { later_starts_skip_a_level(first + 1, later, last) }
+}
+
 pub fn Sketch.new(scale: Scale = Scale.standard(), precision: Positive = 100) -> Sketch {
   claim result.seen.is_empty() and identical(result.scale, scale) and result.precision == precision
 
@@ -84,7 +112,24 @@ pub fn Sketch.add(edit self, score: Int, at: Moment) {
     has_done(goal, Int(score >= goal.threshold), @level(), @next())
   }
 
+  // No score takes it further from a level, and one that's high enough brings it nearer.
+  claim every level: Positive {
+    every asked: Positive {
+      @lacks(level, asked) <= max(
+        (old self).lacks(level, asked) - Int(asked >= level and @scale.meets(score, asked)),
+        0,
+      )
+    }
+  }
+
   rank = @scale.rank(score)
+  proof @ladder.ahead_is_the_most()
+  prove every asked: Positive {
+    if asked <= rank { rounded(asked, @precision) <= rounded(rank, @precision) }
+  } by {
+    rounding_keeps_order(asked, rank, @precision)
+  }
+
   if rank > @ladder.level {
     // A score that counts toward the next level is never rounded below it, so that `next` is right.
     @ladder.lift(0, max(round_down(rank, @precision), @ladder.level + 1))
@@ -168,18 +213,53 @@ pub fn Sketch.next(self) -> Goal? {
 // scale. The exact level may need less, both in how many scores and in how high they are. It looks
 // at every counter.
 pub fn Sketch.goal_for(self, level: Int) -> Goal? {
+  claim (result is none) == (@scale.threshold(level) is none)
+  claim if result is some(goal) { (goal.missing == 0) == (level <= @level()) }
+  claim if level == @level() + 1 { result == @next() }
+
+  // It never asks for lower or fewer scores than the real level lacks.
+  claim if result is some(goal) {
+    goal.level == level
+      and @scale.meets(goal.threshold, level)
+      and goal.missing >= max(level - count_toward(@scale, @seen, level), 0)
+  }
+
+  // Nor for more than if only those scores counted that reach a slightly higher level.
+  claim if result is some(goal) {
+    every higher: Positive {
+      if rounds_to_at_least(higher, level, @precision) and @scale.threshold(higher) is some(bar) {
+        goal.threshold <= bar
+          and goal.missing <= max(level - count_toward(@scale, @seen, higher), 0)
+      }
+    }
+  }
+
+  // It's enough for the sketch to show the level, as `follow_goal` in proved.stet spells out.
+  claim if result is some(goal) {
+    goal.missing >= min(@lacks(level, @scale.rank(goal.threshold)), Int.max_value())
+  }
+
+  proof @ladder.ahead_is_the_most()
   threshold = try @scale.threshold(level)
   if level <= @ladder.level { return Goal { level, threshold, missing: 0 } }
   if level == @ladder.level + 1 { return @next() }
 
   // A score at the level's own threshold may be rounded below it, so ask for one that won't be.
   if round_up(level, @precision) is some(rank) and @scale.threshold(rank) is some(higher) {
+    proof round_ranks_stay(rank, @precision)
+    proof rounding_keeps_order(rank, @scale.rank(higher), @precision)
     return Goal { level, threshold: higher, missing: level - @ladder.count_from(level) }
   }
 
   // The scale ends before there is one. So from `first` on, a score is only counted toward the next
   // level, and each level takes all of its scores anew.
   first = max(round_down(level, @precision), @ladder.level + 1)
+  proof rounding_keeps_order(level, @scale.rank(threshold), @precision)
+  proof later_starts_skip_a_level(
+    first,
+    min(level, rounded(@scale.rank(threshold), @precision)),
+    level,
+  )
   missing = sum_of_levels(first, level) - @ladder.count_from(first)
 
   // A Goal can't ask for more than the largest Int. That many are enough for the real level.
@@ -188,5 +268,7 @@ pub fn Sketch.goal_for(self, level: Int) -> Goal? {
 
 // Adds up the levels from `first` to `last`.
 fn sum_of_levels(first: Positive, last: Positive) -> i128 {
+  claim if first <= last { result == levels_from(first, last) }
+
   (i128(first) + last) * (last - first + 1) / 2
 }
