@@ -59,7 +59,6 @@ fn follow_goal(edit sketch: Sketch, level: Int, scores: [Int], at: Moment) {
   goal = sketch.goal_for(level) else return
   spec rank = sketch.scale.rank(goal.threshold)
   for done, score in scores {
-    invariant identical(sketch.scale, (old sketch).scale)
     invariant sketch.lacks(level, rank) <= max(
       (old sketch).lacks(level, rank) - scores[..done].count(each => each >= goal.threshold),
       0,
