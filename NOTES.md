@@ -33,7 +33,6 @@
 - Keys that tie for a `KeyedSketch`'s last places draw lots. The seed is fixed, so the same calls always give the same answers.
 - A `KeyedSketch` only refuses an overflow of the totals that it has kept.
 - A plan lists its smallest top-ups first. Of keys that tie, it picks the one that was added first. A key that exists is chosen before a new one that costs the same.
-- Past its next level, a `Sketch` asks for the lowest score that it wouldn't round below the level that I named. If the scale ends before there is one, it asks for the level's own threshold, and for enough scores to climb the last levels one at a time.
 - A level that I already have lacks nothing, and its plan is empty. For a sketch, that's a level that it shows, or a lower one. One below 1 or past the top of the scale has no goal and no plan.
 - No plan tops up a closed key, whatever its closing time. A plan's new keys have been neither added nor closed.
 - A key is closed at the earliest of its closings, on either side of a merge. Closing a key doesn't make it exist.

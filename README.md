@@ -47,6 +47,7 @@ When a `KeyedSketch` has too many keys, it keeps the half with the highest total
 |-|-|
 | `level()` | Returns the level. |
 | `next()` | Returns a `Goal`: for `level`, `missing` more items have to reach `threshold`. It's none at the top of the scale. A sketch's goal is what it needs to show that level, so a key that a `KeyedSketch` forgot has to reach `threshold` again. |
+| `goal_for(level)` | Returns the `Goal` of any level. For the one that the tracker shows, or a lower one, `missing` is 0. It's none below level 1 or past the top of the scale. |
 | `reached_at()` | Returns when the level was reached, or none at level 0. `Scores` and `Tallies` give the true time, however the input was ordered, split or merged, so it moves earlier if older input arrives that reaches the level sooner. A sketch's date is never early, but may be late. |
 | `merge(other)` | Adds all that another tracker of the same type has seen. The totals of a key that both have are added up. |
 
@@ -54,12 +55,34 @@ When a `KeyedSketch` has too many keys, it keeps the half with the highest total
 
 `Tallies` also has `total(key)`, the Map `totals`, and `cheapest_plan()` for the next level. A `Plan` has the `top_ups` for keys that exist, how many `new_keys` are needed too, and the `cost` of it all.
 
-An `add` or a `close` takes constant or logarithmic time, amortized. `Scores.reached_at` and `Scores.goal_for` take time in proportion to the level that you have. `Tallies.goal_for` and the plans go through the keys, however high the level that you name. `Tallies.reached_at` answers at once as long as the increments have come in order of time (ties are fine), with no merge, whatever you've closed. Otherwise each call sorts a copy of them all, so ask once, after a batch. `Sketch.merge` goes through the counters of both sides, however small the other one is.
+An `add` or a `close` takes constant or logarithmic time, amortized. `Scores.reached_at` and `Scores.goal_for` take time in proportion to the level that you have. In the other trackers, `goal_for` and the plans go through the keys or counters that are kept, however high the level that you name. `Tallies.reached_at` answers at once as long as the increments have come in order of time (ties are fine), with no merge, whatever you've closed. Otherwise each call sorts a copy of them all, so ask once, after a batch. `Sketch.merge` goes through the counters of both sides, however small the other one is.
 
 A call that's refused changes nothing. `merge` fails with `DifferentScales` or `DifferentPrecisions`, a keyed `add` with `NegativeIncrement`, and either with `Overflow` if a total or a count would outgrow an Int. `Tallies` can also fail with `TooLate`, as below.
 
-## Far goals and closed keys
-Only the exact trackers have these.
+## A sketch's far goals
+A sketch's goal goes by what it has kept. It may ask for more than an exact tracker would, but never for less.
+
+```stet
+import local/eddington { Sketch }
+
+fn main() {
+  var sketch = Sketch.new()
+  for score in 1..=1200 { sketch.add(score, Clock.now()) }
+  for level in [1000, 1001] {
+    goal = sketch.goal_for(level) else return
+    Console.print("{goal.missing} more of {goal.threshold}")  // 799 more of 1000, 808 more of 1008
+  }
+}
+```
+
+**A `Sketch` may ask for a higher threshold than the scale's.** It rounds scores down, so it would count a score of 1,001 as 1,000. Past its next level, it asks for the lowest score that it wouldn't round below the level that you named. That's the threshold of a level which is higher by less than 1 part in `precision`. Up to level 2 × `precision`, nothing is rounded.
+
+If the scale ends before there's such a score, the goal has the level's own threshold, and asks for enough scores to climb the last levels one at a time. That can be many times the level, which a higher precision avoids. If it's more than an Int can count, `missing` is the largest Int, which is enough for the real level but not for the sketch to show it.
+
+A `KeyedSketch` always gives the scale's threshold, and counts the keys whose `total` has reached it.
+
+## Far plans and closed keys
+Only `Tallies` has these.
 
 ```stet
 import local/eddington { Tallies, TooLate }
@@ -93,8 +116,7 @@ fn main() {
 
 | Call | What it does |
 |-|-|
-| `goal_for(level)` | Returns the `Goal` of any level, in `Scores` or `Tallies`. For one that you have, `missing` is 0. It's none below level 1 or past the top of the scale. |
-| `cheapest_plan_for(level)` | Returns the `Plan` for that goal, in `Tallies`. For a level that you have, it's empty and costs 0. |
+| `cheapest_plan_for(level)` | Returns the `Plan` for the goal of any level. For a level that you have, it's empty and costs 0. |
 | `close(key, at)` | Closes a key of `Tallies` for good, or moves its closing earlier. The key needn't have been added, and closing doesn't make it exist. |
 | `closed_at(key)` | Returns when a key was closed, or none. |
 
@@ -133,8 +155,11 @@ Dates:
 Goals and plans:
 - A goal of `Scores` or `Tallies`, for any level, says exactly how many items are missing, and that's 0 just if you have the level. Naming the next level gives the same goal and plan as `next` and `cheapest_plan`.
 - Any tracker's goal is none only if its level is below 1, or no score could count toward it. There's a plan just when there's a goal.
-- Each score that meets a `Sketch`'s goal leaves one fewer missing, and the last one raises the level. So does each key whose `total` in a `KeyedSketch` reaches the threshold, whatever else is added meanwhile.
-- A sketch's goal is always enough for the real level. But a `KeyedSketch` may not show a level that takes increments which it forgot.
+- A sketch's goal lacks nothing just if it shows that level or a higher one. Naming the next level gives the same goal as `next`.
+- Each score that meets a `Sketch`'s next goal leaves one fewer missing, and the last one raises the level. Adding the scores that a far goal asks for makes it show that level or a higher one, whatever else is added meanwhile, unless `missing` is the largest Int.
+- A `KeyedSketch`'s goal, for any level, says exactly how many keys are missing by the totals that it has kept. Each key whose `total` an `add` brings to the threshold leaves one fewer, whatever else is added meanwhile, and with none left it shows that level.
+- A `Sketch` asks for no more, and no higher, scores than if only those counted that meet the threshold of a level about 1 part in `precision` higher, if the scale has one.
+- A sketch's goal, for any level, never has a lower threshold or fewer missing than the real scores or totals would give, also after merges. So it's always enough for the real level. But a `KeyedSketch` may not show a level that takes increments which it forgot.
 - A plan tops up no closed key. Its increments are all accepted, and give the level that you named, unless yours was higher. They add up to its `cost`, and no increments with a smaller sum would do without adding to a closed key.
 
 Closed keys:
@@ -154,8 +179,9 @@ A precision, a capacity and a linear scale's numbers have to be at least 1. Some
 
 ## What's only tested
 - That `Tallies` dates input in order without a sort, whatever is closed, and that a `KeyedSketch`'s memory doesn't grow with its stream.
+- That a `Sketch`'s far goal is the least that would do: no fewer scores of its threshold would show the level, and the threshold is raised no further than it has to be.
 - The order of a plan's top-ups, that the oldest of the keys that tie is picked, and that a key which exists is picked before a new one.
 - That a `KeyedSketch` treats keys that tie alike (each is about as likely to stay), that it frees the memory of those it forgets, and that small increments to one key at a time get to its goal.
 - Which scales count as the same, which failure a refused call gives, what it says and which key it names, and the defaults.
 
-Most are compared with a slow model that keeps and sorts everything, on short streams with many ties and on wide ones with hundreds of keys and amounts of every size. test/large.stet runs streams of two million scores through each tracker, checks the answers, and prints the times. test/long_history.stet dates two million increments in order, backwards, shuffled and merged, and allows 10 seconds for each. test/closed_keys.stet closes a million keys, merges them and plans for the highest level, with the same limit.
+Most are compared with a slow model that keeps and sorts everything, on short streams with many ties and on wide ones with hundreds of keys and amounts of every size. test/large.stet runs streams of two million scores through each tracker, checks the answers, and prints the times. test/long_history.stet dates two million increments in order, backwards, shuffled and merged, and allows 10 seconds for each. test/closed_keys.stet closes a million keys, merges them and plans for the highest level, with the same limit. test/far_goals.stet asks for the goals of sketches that keep a million counters or two million keys.
