@@ -142,25 +142,32 @@ Levels:
 - The level of `Scores` and `Tallies` is the one that a full sort of all the scores or totals gives, also after merges.
 - `Tallies` adds each increment to its own key's total, and to no other.
 - No tracker's level falls. After a merge it's at least as high as each side's.
-- `Scores` never discards a score that counts toward a higher level.
-- Neither sketch ever overstates the level, and `Sketch` is low by less than 1 part in `precision`, also after merges.
-- A `KeyedSketch` is exact while it has seen no more keys than its capacity. After a merge, that's the capacity of the one that's merged into, and both have to have been exact.
-- A `KeyedSketch` keeps a key's total whole or forgets all of it, and never forgets one that counts toward the next level. A total is only lost if at least half the capacity (rounded down) is kept, and none of it is lower.
+- `Scores` never discards a score that meets the threshold of a higher level.
+- Neither sketch ever overstates the level, and a `Sketch`'s is low by less than 1 part in `precision`, also after merges.
+- A `KeyedSketch`'s level and totals are exact while it has seen no more keys than its capacity. They stay exact in a merge if both sides were exact, and all their keys fit in the one that's merged into.
+- A `KeyedSketch` keeps a key's total whole or forgets all of it. It never forgets a key that has reached the next level's threshold, but may forget one that's on its way there.
+- When it forgets a key, it keeps at least half its capacity in keys (rounded down), and none of them has a lower total.
 
 Dates:
 - `Scores` gives the first moment by which its scores reach its level, in whatever order they came, also after merges.
 - `Tallies` gives the first moment by which its increments reach its level, counting each one at or before that moment, in whatever order they came, also after merges. A key counts from its earliest increment, even one of 0.
 - The sketches never give a date by which the real scores or totals hadn't reached the level. It's always a time that they were given: the latest that they had seen when the level rose. After a merge, a level that one side had keeps that side's date, or the earlier one if both had it.
 
-Goals and plans:
-- A goal of `Scores` or `Tallies`, for any level, says exactly how many items are missing, and that's 0 just if you have the level. Naming the next level gives the same goal and plan as `next` and `cheapest_plan`.
-- Any tracker's goal is none only if its level is below 1, or no score could count toward it. There's a plan just when there's a goal.
-- A sketch's goal lacks nothing just if it shows that level or a higher one. Naming the next level gives the same goal as `next`.
-- Each score that meets a `Sketch`'s next goal leaves one fewer missing, and the last one raises the level. Adding the scores that a far goal asks for makes it show that level or a higher one, whatever else is added meanwhile, unless `missing` is the largest Int.
-- A `KeyedSketch`'s goal, for any level, says exactly how many keys are missing by the totals that it has kept. Each key whose `total` an `add` brings to the threshold leaves one fewer, whatever else is added meanwhile, and with none left it shows that level.
-- A `Sketch` asks for no more, and no higher, scores than if only those counted that meet the threshold of a level about 1 part in `precision` higher, if the scale has one.
-- A sketch's goal, for any level, never has a lower threshold or fewer missing than the real scores or totals would give, also after merges. So it's always enough for the real level. But a `KeyedSketch` may not show a level that takes increments which it forgot.
-- A plan tops up no closed key. Its increments are all accepted, and give the level that you named, unless yours was higher. They add up to its `cost`, and no increments with a smaller sum would do without adding to a closed key.
+Goals, for any level that you name:
+- There's a goal unless that level is below 1, or no score could meet its threshold.
+- `missing` is 0 when the tracker shows that level or a higher one, and only then.
+- Naming the next level gives the same goal as `next`.
+- A goal of `Scores` or `Tallies` says exactly how many items are missing.
+- A sketch's goal never has a lower threshold, or fewer missing, than the real scores or totals would give, also after merges. So meeting it is always enough for the real level.
+- Each score that meets a `Sketch`'s next goal leaves one fewer missing, and the last one raises the level.
+- Once you `add` the scores that a `Sketch`'s far goal asks for, it shows that level or a higher one, whatever other scores come between them. The proof leaves out a merge along the way, and a goal whose `missing` is the largest Int.
+- A `Sketch`'s threshold is at most that of a level about 1 part in `precision` higher. Every score that meets that higher threshold is counted, but lower ones may not be, so `missing` can be far above the real number. Near the top of a scale, where there's no such level, no limit is proved for a far goal.
+- A `KeyedSketch`'s goal says exactly how many keys are missing by the totals that it has kept, so forgotten increments don't count. Each key whose `total` an `add` brings to the threshold leaves one fewer missing, and with none left it shows that level.
+
+Plans:
+- `Tallies` has a plan for each level that has a goal, and for no other. Naming the next level gives the same plan as `cheapest_plan`.
+- A plan tops up no closed key. Its increments are all accepted, and give the level that you named, unless yours was higher.
+- They add up to its `cost`, and no increments with a smaller sum would do without adding to a closed key.
 
 Closed keys:
 - A closed key never has an increment later than its closing, in any order of adds, closings and merges. A call that would give it one is refused.
@@ -170,17 +177,17 @@ Closed keys:
 The rest:
 - Between calls, `Scores` keeps at most 2 × level entries, `Sketch` 64 × `precision` counters, and `KeyedSketch` `capacity` keys, or 2 × level if that's more.
 - Each scale has the thresholds in the table above, and a list or a formula is refused just when it falls.
-- A refused call changes nothing, and the exact trackers refuse only for the reasons above.
+- A refused call changes nothing. The exact trackers refuse only a negative increment, an overflow, a merge of different scales, or an increment later than a closing.
 
 The proofs cover calls that return, and keys of Int and Text. They don't rule out a panic or an endless loop, and say nothing of time or of bytes of memory.
 
 ## What's checked at run time
-A precision, a capacity and a linear scale's numbers have to be at least 1. Some indexes, sums and internal conditions are checked too. Any of these panics if it fails.
+A precision, a capacity and a linear scale's numbers have to be at least 1. Whenever `Tallies` sorts its increments to find a date, it checks that they reach its level. Some indexes, sums and internal conditions are checked too. Any of these panics if it fails.
 
 ## What's only tested
 - That `Tallies` dates input in order without a sort, whatever is closed, and that a `KeyedSketch`'s memory doesn't grow with its stream.
 - That a `Sketch`'s far goal is the least that would do: no fewer scores of its threshold would show the level, and the threshold is raised no further than it has to be.
-- The order of a plan's top-ups, that the oldest of the keys that tie is picked, and that a key which exists is picked before a new one.
+- The order of a plan's top-ups, that of keys that tie it picks the one that was added first (whatever their dates), and that a key which exists is picked before a new one.
 - That a `KeyedSketch` treats keys that tie alike (each is about as likely to stay), that it frees the memory of those it forgets, and that small increments to one key at a time get to its goal.
 - Which scales count as the same, which failure a refused call gives, what it says and which key it names, and the defaults.
 
