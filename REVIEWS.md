@@ -21,3 +21,53 @@ README.md or NOTES.md allows each of these, so none is a bug. Each could still h
 5. **A mistyped closing can't be undone.** A key that's closed in 1915 refuses every increment after that, and closing it again doesn't help. One that's closed in 2161 is left out of today's plans. And after an increment of 0 dated 2161, a key can't be closed at any earlier time.
 
 One cost isn't in README.md: a merge compares two listed scales in full, unless one is a copy of the other. With a million levels, 10,000 small merges took 5.7 s, against 2 ms with a shared scale.
+
+## 2027-01-09, at 1a6733d
+One bug found. It stops an importer's release, and gives no wrong answer.
+
+### Bug: a program that merges `Tallies<time.Date>` can't be released
+Start a project with `stet new DIR tool`, remove its sample, add the package as README.md says, and make this its src/main.stet:
+
+```stet
+import local/eddington { Tallies }
+import time
+
+fn main() {
+  day = time.Date.parse("2026-06-01") else return
+  var watch = Tallies<time.Date>.new(), phone = Tallies<time.Date>.new()
+  watch.add(day, 12, Clock.now())
+  phone.add(day, 5, Clock.now())
+  watch.merge(phone)
+  Console.print("level {watch.level()}")
+}
+```
+
+**The right answer:** `stet release` builds it, as it does with Int or Text keys. SPEC.md asks for a package that other programs import, with merging, and a date is the obvious key for a cyclist's days. README.md says that the proofs cover keys of Int and Text, but not that another key can stop a release. The program has no claim of its own.
+
+**What it did:** `stet run` and `stet build` work, and it prints `level 1`. But `stet release` builds nothing, also with `--thorough --fresh` or `--no-tests`, and `stet prove --thorough` fails too:
+
+```
+deps/local.eddington/tallies.stet:51: not proved: `Tallies.merge` couldn't be proved to preserve it. The search reached its limit where the function ends at line 197.
+  It couldn't prove `is_on_time(@history, @closed)`.
+  This is for `Tallies.merge<Date>`.
+The release wasn't built.
+```
+
+Date keys release if no `Tallies` is merged. Every other key type that I tried releases with the merge, even `(Text, time.Date)`. Until it's fixed, a user can key by `day.day_number()`.
+
+### What I tried
+I looked where the review above didn't, again from separate projects that import the package.
+- Releasing an importer, with some 30 types of key, such as dates, UUIDs, Decimals, variants, trees, arrays and records with a `where`.
+- Other targets. 200 random runs of all four trackers, with huge scores, extreme Moments, merges and overflows, gave the same output from `stet run`, a native build, JavaScript and Wasm.
+- A million keys that might hash badly, such as `(i, i)`, grids and long texts that differ only in the middle. Two million scores and times in six patterns that are hard to sort or select from. The slowest took 1.6 s.
+- Memory. `Scores` and both sketches together peaked at 14 MB, after one million adds each and after 50 million.
+- Meeting 20,000 far goals of crowded `KeyedSketch`es, one key at a time and 1 at a time. Each showed its level. A skewed stream that was split in 10 or 100 and merged showed 358 and 359, where the real level was 359.
+- Writing to a tracker's public fields, which is refused. Passing a tally its own keys, and changing one after copying it, which both work.
+
+### For the owner to decide
+These follow the five above. None is a bug, and the worst is first.
+
+6. **A tracker can't be saved or sent.** `json.encode` refuses all four, and there's no call that exports one. So a program that restarts has to keep its whole stream and add it again, which undoes the point of a sketch, and only trackers in one process can be merged. SPEC.md doesn't ask for it, and README.md doesn't mention it.
+7. **One merge makes `Tallies.reached_at` slow for good, even a merge of an empty tally.** Asking for the date after each of 50,000 increments in order took 1 ms. With an empty tally merged in first, it took 14 s. README.md warns of this.
+8. **Meeting a `KeyedSketch`'s far goal in turns may not show its level.** With a capacity of 100, level 150 lacks 150 keys of 150. Give 150 keys 1 each in turn, 150 times over. The real level is 150, but the sketch shows 50 and says that 122 are missing. NOTES.md allows this.
+9. **A function that adds to tallies with two types of key doesn't compile** unless it catches one `TooLate`, even if it never closes a key. README.md says so, but the error names only `local/eddington.…<Int>` and `local/eddington.…<Text>`, and not `TooLate`.
