@@ -1,5 +1,6 @@
 // Laws that no single method can state. This file is only here for its proofs.
 
+import time { Date }
 import ./eddington { TooLate }
 import ./keyed_sketch { KeyedSketch }
 import ./levels { Goal, Overflow, count_toward, is_goal_for, is_level, reaches }
@@ -123,10 +124,12 @@ proof fn just_enough_make_the_level(scale: Scale, scores: [Int], named: Int, lev
   claim level == named
 }
 
-// Generic code is proved for the types that it's used with, so this uses it with Int and Text keys.
-pub fn use_common_keys(scale: Scale, number: Int, name: Text, amount: Int, at: Moment) {
+// Generic code is proved for the types that it's used with, here and again in each importer's
+// release. A Date is among these because its own rule, on the length of a month, slows the prover.
+pub fn use_common_keys(scale: Scale, number: Int, name: Text, day: Date, amount: Int, at: Moment) {
   use_key<Int>(scale, number, amount, at) catch _ {}
   use_key<Text>(scale, name, amount, at) catch _ {}
+  use_key<Date>(scale, day, amount, at) catch _ {}
 }
 
 fn use_key<K: Key + Copy + Owned>(scale: Scale, key: K, amount: Int, at: Moment) {
