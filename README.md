@@ -179,7 +179,7 @@ The rest:
 - Each scale has the thresholds in the table above, and a list or a formula is refused just when it falls.
 - A refused call changes nothing. The exact trackers refuse only a negative increment, an overflow, a merge of different scales, or an increment later than a closing.
 
-The proofs cover calls that return, and keys of Int and Text. They don't rule out a panic or an endless loop, and say nothing of time or of bytes of memory.
+The proofs cover calls that return, and keys of Int, Text and `time.Date`. They don't rule out a panic or an endless loop, and say nothing of time or of bytes of memory. Your own release proves some of them again for your type of key.
 
 ## What's checked at run time
 A precision, a capacity and a linear scale's numbers have to be at least 1. Whenever `Tallies` sorts its increments to find a date, it checks that they reach its level. Some indexes, sums and internal conditions are checked too. Any of these panics if it fails.
@@ -191,4 +191,4 @@ A precision, a capacity and a linear scale's numbers have to be at least 1. When
 - That a `KeyedSketch` treats keys that tie alike (each is about as likely to stay), that it frees the memory of those it forgets, and that small increments to one key at a time get to its goal.
 - Which scales count as the same, which failure a refused call gives, what it says and which key it names, and the defaults.
 
-Most are compared with a slow model that keeps and sorts everything, on short streams with many ties and on wide ones with hundreds of keys and amounts of every size. test/large.stet runs streams of two million scores through each tracker, checks the answers, and prints the times. test/long_history.stet dates two million increments in order, backwards, shuffled and merged, and allows 10 seconds for each. test/closed_keys.stet closes a million keys, merges them and plans for the highest level, with the same limit. test/far_goals.stet asks for the goals of sketches that keep a million counters or two million keys.
+Most are compared with a slow model that keeps and sorts everything, on short streams with many ties and on wide ones with hundreds of keys and amounts of every size. test/large.stet runs streams of two million scores through each tracker, checks the answers, and prints the times. test/long_history.stet dates two million increments in order, backwards, shuffled and merged, and allows 10 seconds for each. test/closed_keys.stet closes a million keys, merges them and plans for the highest level, with the same limit. test/far_goals.stet asks for the goals of sketches that keep a million counters or two million keys. test/release_with_dates.sh releases programs that import the package and merge trackers keyed by date.

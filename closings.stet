@@ -17,6 +17,21 @@ pub spec fn earlier(a: Moment?, b: Moment?) -> Moment? {
   if a is some(first) and b is some(second) { min(first, second) } else { a else b }
 }
 
+// Two sides stay on time when they're merged, if each is on time for the closings of both.
+pub proof fn merged_sides_are_on_time<K: Key>(
+  our_history: [Increment<K>],
+  ours: Map<K, Moment>,
+  their_history: [Increment<K>],
+  theirs: Map<K, Moment>,
+  closed: Map<K, Moment>,
+) {
+  require is_on_time(our_history, ours), is_on_time(our_history, theirs)
+  require is_on_time(their_history, ours), is_on_time(their_history, theirs)
+  require every key: K { closed.get(key) == earlier(ours.get(key), theirs.get(key)) }
+
+  claim is_on_time(our_history + their_history, closed)
+}
+
 // Closes a key at a moment, unless it was closed earlier.
 pub fn close_by<K: Key + Copy + Owned>(edit closed: Map<K, Moment>, key: K, at: Moment) {
   claim closed.get(key) == earlier((old closed).get(key), at)

@@ -99,6 +99,29 @@ pub proof fn few_keys_make_few_totals<K: Key>(
   }
 }
 
+pub proof fn no_history_leaves_no_totals<K: Key>(totals: Map<K, Int>, history: [Increment<K>]) {
+  require is_within(totals, history)
+
+  claim if times_of(history).is_empty() { totals.is_empty() }
+
+  prove totals.is_empty() or was_added(history, totals.key_at(0))
+}
+
+pub proof fn totals_follow_an_increment<K: Key>(
+  before: Map<K, Int>,
+  history: [Increment<K>],
+  next: Increment<K>,
+  totals: Map<K, Int>,
+) {
+  require every _, total in before { total >= 0 }
+  require next.amount >= 0, every increment in history { increment.amount >= 0 }
+  require totals.get(next.key) == (before.get(next.key) else 0) + next.amount
+  require every other: K { other == next.key or totals.get(other) == before.get(other) }
+
+  claim if is_within(before, history) { is_within(totals, history + [next]) }
+  claim if has_true_totals(before, history) { has_true_totals(totals, history + [next]) }
+}
+
 pub proof fn true_totals_add_up<K: Key>(
   ours: Map<K, Int>,
   our_history: [Increment<K>],

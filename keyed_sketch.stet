@@ -6,8 +6,9 @@ import random { Rng }
 import ./dates { Dates, is_dated_by_add, is_dated_by_merge }
 import ./increments {
   Increment, few_keys_make_few_totals, has_few_keys, has_true_totals, is_reached_by, is_within,
-  reached_by_the_latest, stays_reached, times_of, true_total, true_totals_add_up,
-  true_totals_reach_as_far, truly_reaches,
+  no_history_leaves_no_totals, reached_by_the_latest, stays_reached, times_of,
+  totals_follow_an_increment, true_total, true_totals_add_up, true_totals_reach_as_far,
+  truly_reaches,
 }
 import ./ladder { Ladder }
 import ./levels {
@@ -103,6 +104,7 @@ pub fn KeyedSketch.add(edit self, key: K, amount: Int, at: Moment)
 
   if amount < 0 { fail NegativeIncrement { amount } }
   credit(@scale, edit @totals, edit @ladder, key, amount)
+  proof totals_follow_an_increment(old @totals, @history, Increment { key, amount, at }, @totals)
   proof stays_reached(
     @scale,
     @history,
@@ -156,6 +158,7 @@ pub fn KeyedSketch.merge(edit self, other: KeyedSketch<K>) fails DifferentScales
     stays_reached(other.scale, other.history, @history, other.dates.level, other.dates.reached_at)
   }
 
+  proof no_history_leaves_no_totals(other.totals, other.history)
   @dates.merge(other.dates, @ladder.level)
   prove @dates.level == @ladder.level
   prove is_dated_by_merge(old @dates, other.dates, @dates)
@@ -270,6 +273,13 @@ fn trim<K: Key + Copy + Owned>(
   edit lots: Rng,
 ) {
   proved require is_counted(scale, totals, ladder)
+
+  claim every higher: Positive {
+    if higher > ladder.level {
+      count_toward(scale, totals.values(), higher)
+        == count_toward(scale, (old totals).values(), higher)
+    }
+  }
 
   limit = max(capacity, 2 * ladder.level)
   if totals.size > limit {

@@ -1,10 +1,13 @@
 // The exact level of scores that grow by increments, such as the citations of each paper.
 
-import ./closings { close_all, close_by, earlier, has_increment_after, is_on_time }
+import ./closings {
+  close_all, close_by, earlier, has_increment_after, is_on_time, merged_sides_are_on_time,
+}
 import ./eddington { TooLate }
 import ./increments {
   Increment, dated_by_the_one_that_completes_it, has_true_totals, is_first_reached_at, is_within,
-  ladder_is_true, later_ones_keep_the_date, order_keeps_the_date, true_totals_add_up,
+  ladder_is_true, later_ones_keep_the_date, order_keeps_the_date, totals_follow_an_increment,
+  true_totals_add_up,
 }
 import ./ladder { Ladder }
 import ./latest { Latest }
@@ -104,6 +107,7 @@ pub fn Tallies.add(edit self, key: K, amount: Int, at: Moment)
   level_before = @ladder.level
   proof ladder_is_true(@scale, @history, @totals, @ladder)
   position = credit(@scale, edit @totals, edit @ladder, key, amount)
+  proof totals_follow_an_increment(old @totals, @history, Increment { key, amount, at }, @totals)
   @latest.record(position, at)
   if @ladder.level > level_before { @raised_at = at }
   if @history.last() is some(last) and at < last.at { @is_in_order = false }
@@ -192,6 +196,9 @@ pub fn Tallies.merge(edit self, other: Tallies<K>) fails DifferentScales | TooLa
   credit_all(@scale, edit @totals, edit @ladder, other.totals)
   @latest.merge(@totals, other.latest, other.totals)
   close_all(edit @closed, other.closed)
+
+  // The prover finds this by itself for simple keys, but an importer's release needs it for a Date.
+  proof merged_sides_are_on_time(@history, old @closed, other.history, other.closed, @closed)
   proof true_totals_add_up(old @totals, @history, other.totals, other.history, @totals)
   @history.extend(other.history)
   @is_in_order = false
@@ -243,9 +250,12 @@ fn date_by_replay<K: Key + Copy + Owned>(
     invariant is_within(totals, in_order[..done]) and has_true_totals(totals, in_order[..done])
 
     proof ladder_is_true(scale, in_order[..done], totals, ladder)
+    spec before = totals
     credit(scale, edit totals, edit ladder, increment.key, increment.amount) catch _ {
       panic("each total is part of one that fits")
     }
+
+    proof totals_follow_an_increment(before, in_order[..done], increment, totals)
 
     if ladder.level < level { continue }
 

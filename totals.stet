@@ -1,7 +1,9 @@
 // A total for each key, with the ladder that counts them. Both keyed trackers keep these.
 
 import ./ladder { Ladder }
-import ./levels { Goal, Overflow, count_toward, higher_totals_count_as_many, reaches }
+import ./levels {
+  Goal, Overflow, count_toward, goal_after, has_done, higher_totals_count_as_many, reaches,
+}
 import ./scale { Positive, Scale }
 
 // An increment can't be negative, since a level never falls.
@@ -74,6 +76,22 @@ pub fn credit<K: Key + Copy + Owned>(
   claim keeps_positions(totals, old totals)
 
   claim is_counted(scale, totals, ladder) and ladder.level >= old ladder.level
+  claim every level: Positive {
+    if succeeds and scale.exact_threshold(level) is some(threshold) {
+      count_toward(scale, totals.values(), level)
+        == count_toward(scale, (old totals).values(), level)
+          + Int(crosses(old totals, key, amount, threshold))
+    }
+  }
+
+  claim if succeeds and goal_after(scale, old ladder.level, old ladder.ahead) is some(goal) {
+    has_done(
+      goal,
+      Int(crosses(old totals, key, amount, goal.threshold)),
+      ladder.level,
+      goal_after(scale, ladder.level, ladder.ahead),
+    )
+  }
 
   if totals.position(key) is some(position) {
     edit total = totals.value_at(position)
