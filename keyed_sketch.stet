@@ -27,6 +27,7 @@ pub type KeyedSketch<K: Key + Copy + Owned> {
   totals: Map<K, Int>,
   ladder: Ladder,
   dates: Dates,
+  has_forgotten: Bool,
   // Breaks ties. Its seed is fixed, so the same calls always give the same answers.
   lots: Rng,
   // Every increment that was ever accepted. Only proofs have this list.
@@ -37,6 +38,7 @@ pub type KeyedSketch<K: Key + Copy + Owned> {
   claim (every increment in @history { increment.amount >= 0 }) and is_within(@totals, @history)
   claim @dates.level == @ladder.level and @dates.times == times_of(@history)
   claim is_reached_by(@scale, @history, @ladder.level, @dates.reached_at)
+  claim @has_forgotten or has_true_totals(@totals, @history)
 
 // Whether it has the true total of every key that was ever added. Only `trim` changes that.
 spec fn KeyedSketch.is_exact(self) -> Bool { has_true_totals(@totals, @history) }
@@ -48,6 +50,7 @@ pub fn KeyedSketch.new(
   claim result.history.is_empty()
     and identical(result.scale(), scale)
     and result.capacity == capacity
+    and not result.has_forgotten()
 
   KeyedSketch {
     capacity,
@@ -55,6 +58,7 @@ pub fn KeyedSketch.new(
     totals: Map(),
     ladder: Ladder.new(),
     dates: Dates.new(),
+    has_forgotten: false,
     lots: random.new(0),
     history: proof_only([]),
   }
@@ -78,6 +82,7 @@ pub fn KeyedSketch.add(edit self, key: K, amount: Int, at: Moment)
     and identical(@scale(), (old self).scale())
     and @capacity == old @capacity
   claim if (old self).is_exact() and has_few_keys(@history, @capacity) { @is_exact() }
+  claim @has_forgotten() == ((old self).has_forgotten() or not @is_exact())
 
   claim if succeeds {
     every some_key: K {
@@ -137,6 +142,10 @@ pub fn KeyedSketch.merge(edit self, other: KeyedSketch<K>) fails DifferentScales
   }
 
   claim if succeeds {
+    @has_forgotten() == ((old self).has_forgotten() or other.has_forgotten() or not @is_exact())
+  }
+
+  claim if succeeds {
     every key: K {
       @keeps_or_forgets(key, (old self).total(key) + other.total(key))
     }
@@ -167,6 +176,14 @@ pub fn KeyedSketch.merge(edit self, other: KeyedSketch<K>) fails DifferentScales
   @history = proof_only(history)
   proof few_keys_make_few_totals(@history, @totals, @capacity)
   trim(@scale, edit @totals, @ladder, @capacity, edit @lots)
+}
+
+// Returns whether this sketch, or one that was merged into it, has ever forgotten a key, even one
+// with a total of 0. Until then its level, totals and goals are exact.
+pub fn KeyedSketch.has_forgotten(self) -> Bool {
+  claim result == @has_forgotten and (result or @is_exact())
+
+  @has_forgotten
 }
 
 // Returns what a key has been given since the sketch last forgot it, which is what counts toward

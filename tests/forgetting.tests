@@ -1,7 +1,10 @@
 // A keyed sketch says whether it has ever forgotten a key, and is exact until it has.
 
-import eddington { DifferentScales, KeyedSketch, NegativeIncrement, Overflow, Scale }
-import ./model { day }
+import eddington { DifferentScales, KeyedSketch, NegativeIncrement, Overflow, Scale, Tallies }
+import ./model { Increment, Rule, day }
+
+// The model has eight keys, so most of these have to forget some.
+type Capacity = Int where 1 <= it <= 8
 
 fn sketch_of(capacity: Int, entries: [(Text, Int)]) -> KeyedSketch<Text> {
   var sketch = KeyedSketch<Text>.new(capacity: capacity)
@@ -61,4 +64,48 @@ test "a merge that's refused doesn't pass on that the other side has forgotten" 
   expect ours.merge(theirs) fails Overflow {}
   expect squares.merge(theirs) fails DifferentScales {}
   expect not ours.has_forgotten() and not squares.has_forgotten()
+}
+
+// A sketch beside an exact tally of the same stream. `has_overrun` is whether the stream, or one
+// that was merged into it, has ever had more keys than its sketch had room for.
+data Pair { sketch: KeyedSketch<Int>, exact: Tallies<Int>, has_overrun: Bool = false }
+
+fn Pair.new(rule: Rule, capacity: Capacity) -> Pair {
+  Pair {
+    sketch: KeyedSketch<Int>.new(rule.scale(), capacity),
+    exact: Tallies<Int>.new(rule.scale()),
+  }
+}
+
+fn Pair.compare(edit self) {
+  if @exact.totals.size > max(@sketch.capacity, 2 * @exact.level()) { @has_overrun = true }
+  expect @sketch.has_forgotten() == @has_overrun
+  if @has_overrun { return }
+
+  expect @sketch.level() == @exact.level() and @sketch.next() == @exact.next()
+  for key in 0..=7 { expect @sketch.total(key) == @exact.total(key) }
+  for level in 0..=9 { expect @sketch.goal_for(level) == @exact.goal_for(level) }
+}
+
+test "a sketch says it has forgotten a key just when it has, and until then is an exact tally" (
+  rule: Rule,
+  capacity: Capacity,
+  parts: List<(Capacity, List<Increment>)>,
+) {
+  var whole = Pair.new(rule, capacity)
+  for at, (part_capacity, stream) in parts {
+    var part = Pair.new(rule, part_capacity)
+    for done, increment in stream {
+      edit pair = if done % 3 == 2 { whole } else { part }
+      pair.sketch.add(increment.key, increment.amount, day(increment.day))
+      pair.exact.add(increment.key, increment.amount, day(increment.day))
+      pair.compare()
+    }
+
+    if at % 2 == 1 { swap(edit whole, edit part) }
+    whole.sketch.merge(part.sketch)
+    whole.exact.merge(part.exact)
+    if part.has_overrun { whole.has_overrun = true }
+    whole.compare()
+  }
 }
