@@ -18,6 +18,7 @@
 11. Closing a key changes no level, total, goal or date.
 12. A sketch's goal never tells me that I'm nearer to a level than I really am.
 13. Asking for a goal changes nothing.
+14. While a `KeyedSketch` says that it has forgotten nothing, its level, totals and goals are the exact tally's.
 
 ## Other rules
 - There's one approximate form for each kind of stream: `Sketch` for finished scores, and `KeyedSketch` for increments. The owner has settled this, and rule 5.

@@ -35,13 +35,17 @@ demo/main.stet is a longer example, with dates, a merge and a sketch.
 | `Scores.new(scale)` | `add(score, at)` | exact | at most 2 × level entries |
 | `Tallies<K>.new(scale)` | `add(key, amount, at)` | exact | every increment and closing, and a total and a time for each key |
 | `Sketch.new(scale, precision = 100)` | `add(score, at)` | low by less than 1 part in `precision` | at most 64 × `precision` counters |
-| `KeyedSketch<K>.new(scale, capacity = 10_000)` | `add(key, amount, at)` | exact while all keys fit, and then perhaps low | at most `capacity` keys, or 2 × level if that's more |
+| `KeyedSketch<K>.new(scale, capacity = 10_000)` | `add(key, amount, at)` | exact until `has_forgotten()`, and then perhaps low | at most `capacity` keys, or 2 × level if that's more |
 
 Scores and amounts are Ints, and `at` is a Moment. For fractions, count in a smaller unit: with hundredths of a mile, use `Scale.linear(100, 100)`.
 
 `Tallies` takes memory for each increment, with a copy of its key, since its true date depends on them all. A merge takes time and memory for each increment and closing that it brings in. If you can't afford that, use a `KeyedSketch`.
 
-When a `KeyedSketch` has too many keys, it keeps the half with the highest totals and forgets the rest. There's no bound on how low its level may be. It does well when some keys are much busier than the rest, and badly when each key is forgotten before its next increment. Its `total(key)` is what a key has been given since it was last forgotten, and its level and goal go by that. Give it a capacity many times the level that you expect.
+When a `KeyedSketch` has too many keys, it keeps the half with the highest totals and forgets the rest. There's no bound on how low its level may be. It does well when some keys are much busier than the rest, and badly when each key is forgotten before its next increment. Its `total(key)` is what a key has been given since it was last forgotten, and its level and goal go by that.
+
+**Idle keys can fill half the capacity for good, so the capacity has to allow for all the keys that grow at the same time.** Give it at least twice as many as those, and many times the level that you expect. With the default capacity, 10,000 idle keys of 2 hold the sketch at level 2 while 6,000 others climb to 100 in turns.
+
+`has_forgotten()` says, in constant time, whether the sketch has ever forgotten a key. That includes a key with a total of 0, and one forgotten by a sketch that was merged into it. While it's false, the level, totals and goals are those of `Tallies`.
 
 | Every tracker has | What it does |
 |-|-|
@@ -145,6 +149,7 @@ Levels:
 - `Scores` never discards a score that meets the threshold of a higher level.
 - Neither sketch ever overstates the level, and a `Sketch`'s is low by less than 1 part in `precision`, also after merges.
 - A `KeyedSketch`'s level and totals are exact while it has seen no more keys than its capacity. They stay exact in a merge if both sides were exact, and all their keys fit in the one that's merged into.
+- While `has_forgotten()` is false, a `KeyedSketch` has the real total of every key, and its level and goals are the ones that those totals give. It turns true only when a key is lost or such a sketch is merged in, and then it stays true.
 - A `KeyedSketch` keeps a key's total whole or forgets all of it. It never forgets a key that has reached the next level's threshold, but may forget one that's on its way there.
 - When it forgets a key, it keeps at least half its capacity in keys (rounded down), and none of them has a lower total.
 

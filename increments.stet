@@ -28,6 +28,8 @@ pub spec fn true_total<K: Key>(history: [Increment<K>], key: K) -> Int {
 
 // Whether every key was really added, and no total is above the true one.
 pub spec fn is_within<K: Key>(totals: Map<K, Int>, history: [Increment<K>]) -> Bool {
+  opaque
+
   every key, total in totals {
     was_added(history, key) and total <= true_total(history, key)
   }
@@ -105,6 +107,22 @@ pub proof fn no_history_leaves_no_totals<K: Key>(totals: Map<K, Int>, history: [
   claim if times_of(history).is_empty() { totals.is_empty() }
 
   prove totals.is_empty() or was_added(history, totals.key_at(0))
+}
+
+// Forgetting keys overstates no total, but the totals are no longer the true ones.
+pub proof fn forgetting_shows<K: Key>(
+  kept: Map<K, Int>,
+  totals: Map<K, Int>,
+  history: [Increment<K>],
+) {
+  require is_within(totals, history), every key, total in kept { totals.get(key) == total }
+
+  claim is_within(kept, history)
+  claim if kept.size < totals.size { not has_true_totals(kept, history) }
+
+  if has_true_totals(kept, history) {
+    pigeonhole(totals.entry_list(), entry => entry.key, kept.entry_list().map(entry => entry.key))
+  }
 }
 
 pub proof fn totals_follow_an_increment<K: Key>(

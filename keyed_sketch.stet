@@ -6,7 +6,7 @@ import random { Rng }
 import ./dates { Dates, is_dated_by_add, is_dated_by_merge }
 import ./increments {
   Increment, few_keys_make_few_totals, has_few_keys, has_true_totals, is_reached_by, is_within,
-  no_history_leaves_no_totals, reached_by_the_latest, stays_reached, times_of,
+  no_history_leaves_no_totals, reached_by_the_latest, forgetting_shows, stays_reached, times_of,
   totals_follow_an_increment, true_total, true_totals_add_up, true_totals_reach_as_far,
   truly_reaches,
 }
@@ -121,7 +121,9 @@ pub fn KeyedSketch.add(edit self, key: K, amount: Int, at: Moment)
   @history = proof_only(@history + [Increment { key, amount, at }])
   proof reached_by_the_latest(@scale, @history, @totals, @ladder.level, @dates.reached_at)
   proof few_keys_make_few_totals(@history, @totals, @capacity)
-  trim(@scale, edit @totals, @ladder, @capacity, edit @lots)
+  spec untrimmed = @totals
+  if trim(@scale, edit @totals, @ladder, @capacity, edit @lots) { @has_forgotten = true }
+  proof forgetting_shows(@totals, untrimmed, @history)
 }
 
 // Adds the totals that `other` has kept. This sketch's capacity applies to the result.
@@ -175,7 +177,10 @@ pub fn KeyedSketch.merge(edit self, other: KeyedSketch<K>) fails DifferentScales
   proof reached_by_the_latest(@scale, history, @totals, @ladder.level, @dates.reached_at)
   @history = proof_only(history)
   proof few_keys_make_few_totals(@history, @totals, @capacity)
-  trim(@scale, edit @totals, @ladder, @capacity, edit @lots)
+  if other.has_forgotten { @has_forgotten = true }
+  spec untrimmed = @totals
+  if trim(@scale, edit @totals, @ladder, @capacity, edit @lots) { @has_forgotten = true }
+  proof forgetting_shows(@totals, untrimmed, @history)
 }
 
 // Returns whether this sketch, or one that was merged into it, has ever forgotten a key, even one
@@ -281,15 +286,21 @@ spec fn KeyedSketch.keeps_or_forgets(self, key: K, total: Int) -> Bool {
       and every _, kept in @totals { kept >= total })
 }
 
-// If there are more keys than the limit, keeps half as many as it allows.
+// If there are more keys than the limit, keeps half as many as it allows. Returns whether it did.
 fn trim<K: Key + Copy + Owned>(
   scale: Scale,
   edit totals: Map<K, Int>,
   ladder: Ladder,
   capacity: Positive,
   edit lots: Rng,
-) {
+) -> Bool {
   proved require is_counted(scale, totals, ladder)
+
+  claim if result { totals.size < old totals.size } else { identical(totals, old totals) }
+  claim are_highest(totals, old totals) and (not result or totals.size >= capacity / 2)
+  claim every key, total in old totals {
+    totals.has(key) or not scale.meets(total, ladder.level + 1)
+  }
 
   claim every higher: Positive {
     if higher > ladder.level {
@@ -299,9 +310,9 @@ fn trim<K: Key + Copy + Owned>(
   }
 
   limit = max(capacity, 2 * ladder.level)
-  if totals.size > limit {
-    keep_highest(scale, edit totals, ladder, limit / 2, edit lots)
-  }
+  if totals.size <= limit { return false }
+  keep_highest(scale, edit totals, ladder, limit / 2, edit lots)
+  true
 }
 
 // Forgets all but the `count` highest totals. That's enough to hold up the level, and for every key

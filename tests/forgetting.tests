@@ -14,7 +14,8 @@ fn sketch_of(capacity: Int, entries: [(Text, Int)]) -> KeyedSketch<Text> {
 
 test "idle keys hold a sketch low unless it has room for the busy ones too, and it says so" {
   set_time_limit(120s)
-  (capacity, level, has_forgotten) = each((10_000, 2, true), (16_000, 100, false))
+  (capacity, level, has_forgotten) =
+    each((10_000, 2, true), (12_000, 100, true), (16_000, 100, false))
   var sketch = KeyedSketch<Int>.new(capacity: capacity)
   for key in 0..10_000 { sketch.add(key, 2, day(1)) }
   expect sketch.level() == 2 and not sketch.has_forgotten()
