@@ -79,19 +79,45 @@ test "a far goal asks for scores that won't be rounded below its level" {
   expect scores_until(sketch, 1008, 1001) == 808
 }
 
-test "where every score is rounded below a level, its goal asks for enough to climb level by level" {
+test "past the last round rank, a goal asks for scores that meet the top level's threshold" {
   sketch = sketch_of([1003, 1000, 999], Scale.listed(up_to(1003)))
-  missing = 998 + 1001 + 1002
-  expect sketch.goal_for(1002) == Goal { level: 1002, threshold: 1002, missing }
-  expect scores_until(sketch, each(1002, Int.max_value()), 1002) == missing
+  expect sketch.goal_for(1002) == Goal { level: 1002, threshold: 1003, missing: 1001 }
+  expect scores_until(sketch, each(1003, Int.max_value()), 1002) == 1001
 }
 
-test "a goal that would take more scores than an Int can count asks for the largest Int" {
+test "the top of a short list takes no more scores than its level" {
+  var sketch = Sketch.new(Scale.listed(up_to(365)))
+  expect sketch.goal_for(365) == Goal { level: 365, threshold: 365, missing: 365 }
+  for _ in 0..364 { sketch.add(400, day(1)) }
+  expect sketch.level() == 364 and sketch.next() == Goal { level: 365, threshold: 365, missing: 1 }
+  sketch.add(365, day(2))
+  expect sketch.level() == 365 and sketch.reached_at() == day(2) and sketch.next() is none
+}
+
+test "scores at the top of a long list count toward it, also after a merge" {
+  scale = Scale.listed(up_to(10_000))
+  empty = Sketch.new(scale)
+  expect empty.goal_for(9984) == Goal { level: 9984, threshold: 9984, missing: 9984 }
+  expect empty.goal_for(9990) == Goal { level: 9990, threshold: 10_000, missing: 9990 }
+  expect sketch_of(List.filled(10_000, 20_000), scale).level() == 10_000
+
+  var half = sketch_of(List.filled(5000, 20_000), scale)
+  half.merge(half)
+  expect half.level() == 10_000
+}
+
+test "the top of the squares takes no more scores than its level" {
+  level = 3_037_000_499
+  expect Sketch.new(Scale.squares()).goal_for(level)
+    == Goal { level, threshold: 9_223_372_030_926_249_001, missing: level }
+}
+
+test "a score at the top of a straight line counts toward it" {
   most = Int.max_value()
   (scale, level, threshold) =
     each((Scale.standard(), most, most), (Scale.linear(2, 2), most / 2, most - 1))
   sketch = sketch_of([most], scale, each(1, 100))
-  expect sketch.goal_for(level) == Goal { level, threshold, missing: most }
+  expect sketch.goal_for(level) == Goal { level, threshold, missing: level - 1 }
 }
 
 test "a sketch that's fine enough has an exact goal for the highest level" {
