@@ -115,3 +115,8 @@ pub spec fn Scale.exact_threshold(self, level: Int) -> Int? {
 pub spec fn Scale.meets(self, score: Int, level: Int) -> Bool {
   @exact_threshold(level) is some(bar) and score >= bar
 }
+
+// Whether this is the last level that some score could count toward.
+pub spec fn Scale.is_top(self, level: Int) -> Bool {
+  level >= 1 and @meets(Int.max_value(), level) and not @meets(Int.max_value(), level + 1)
+}

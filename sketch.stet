@@ -49,6 +49,13 @@ pub type Sketch {
     }
   }
 
+  // A score that meets the top level's threshold is counted there.
+  claim every top: Positive {
+    if top > @ladder.level and @scale.is_top(top) {
+      @ladder.at_least(top) >= count_toward(@scale, @seen, top)
+    }
+  }
+
   // Apart from the one for the next level, each counter is for a rounded rank.
   claim every rank, _ in @ladder.counts { rank == @ladder.level + 1 or is_round(rank, @precision) }
   claim @ladder.counts.size <= 64 * @precision
@@ -177,6 +184,10 @@ pub fn Sketch.level(self) -> Int {
     if is_level(@scale, @seen, exact) { result <= exact and (exact - result) * @precision < exact }
   }
 
+  claim every top: Positive {
+    if @scale.is_top(top) and reaches(@scale, @seen, top) { result == top }
+  }
+
   proof @ladder.ahead_is_the_most()
   @ladder.level
 }
@@ -230,6 +241,15 @@ pub fn Sketch.goal_for(self, level: Int) -> Goal? {
       if rounds_to_at_least(higher, level, @precision) and @scale.threshold(higher) is some(bar) {
         goal.threshold <= bar
           and goal.missing <= max(level - count_toward(@scale, @seen, higher), 0)
+      }
+    }
+  }
+
+  // Nor than if only those counted that reach the top level, so never for more than `level` scores.
+  claim if result is some(goal) {
+    goal.missing <= level and every top: Positive {
+      if @scale.is_top(top) and @scale.threshold(top) is some(bar) {
+        goal.threshold <= bar and goal.missing <= max(level - count_toward(@scale, @seen, top), 0)
       }
     }
   }

@@ -133,7 +133,7 @@ fn expect_goal(sketch: Sketch, level: Int, exact: Goal?) {
   goal = sketch.goal_for(level) else return
   least = exact else return
   expect goal.level == level and goal.threshold >= least.threshold and goal.missing >= least.missing
-  expect goal.missing == scores_until(sketch, goal.threshold, level)
+  expect goal.missing <= level and goal.missing == scores_until(sketch, goal.threshold, level)
   if level <= sketch.level() { expect goal == least }
 
   // A threshold is only raised as far as it has to be.
@@ -171,5 +171,24 @@ test "a sketch's goals are just enough near the top of any list" {
 
     sketch.add(top, day(1))
     added += 1
+  }
+}
+
+test "the top level's goal is the exact one, however the scores were split and merged" (
+  top: Level,
+  precision: Precision,
+  parts: List<List<Small>>,
+) {
+  scale = Scale.listed(up_to(max(top, 0)))
+  var whole = Sketch.new(scale, precision), at_top = 0
+  for at, part in parts {
+    var sketch = sketch_of(part.map(score => Int(score)), scale, precision)
+    if at % 2 == 0 { swap(edit whole, edit sketch) }
+    whole.merge(sketch)
+    at_top += part.count(score => score >= top)
+
+    exact = Goal { level: top, threshold: top, missing: max(top - at_top, 0) }
+    expect whole.goal_for(top) == if top >= 1 { some(exact) } else { none }
+    expect whole.level() <= max(top, 0) and (whole.level() >= top) == (at_top >= top)
   }
 }
