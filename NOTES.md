@@ -1,15 +1,14 @@
 # Notes
 
 ## Open questions
-- May a `Sketch`'s far goal have a higher threshold than the scale gives that level? I took it that it may. A `Sketch` rounds scores down, so 1,001 scores of 1,001 only show level 1,000. To keep rule 5, the goal for 1,001 asks for scores of 1,008. The ticket's cases have no such level.
-- What should a `Sketch` say of a level that it would take more scores to show than an Int can count? That's only near the top of a scale with billions of levels. It says that the largest Int is missing, which is enough for the real level. The other choice is to give no goal.
+None.
 
 ## Rules that must always hold
 1. My exact level is the one that I'd get by sorting all my scores, also after merges.
 2. My level never falls as I add scores or merge.
 3. A finished score is only thrown away if it can't count toward any higher level.
 4. An approximate level is never higher than my real one.
-5. Doing what a goal or a plan asks gets me to its level, be that the next one or one that I named. With an exact form, nothing less would without adding to a closed key. Adding the scores that a `Sketch` asks for makes it show that level (but see the second open question). A `KeyedSketch` goes by what it has kept, which `total` gives. Meeting its goal by those totals raises the level that it shows. Meeting it by the real totals raises the real level to the goal's, if it wasn't there already.
+5. Doing what a goal or a plan asks gets me to its level, be that the next one or one that I named. With an exact form, nothing less would without adding to a closed key. Adding the scores that a `Sketch` asks for makes it show that level, however high. A `KeyedSketch` goes by what it has kept, which `total` gives. Meeting its goal by those totals raises the level that it shows. Meeting it by the real totals raises the real level to the goal's, if it wasn't there already.
 6. I'm never told that I reached a level before I really had, by any tracker.
 7. A call that's refused changes nothing, and has no effect on any later date.
 8. An exact tracker tells me when I really reached my level, however my input was ordered, split or merged.
@@ -19,13 +18,13 @@
 12. A sketch's goal never tells me that I'm nearer to a level than I really am.
 13. Asking for a goal changes nothing.
 14. While a `KeyedSketch` says that it has forgotten nothing, its level, totals and goals are the exact tally's.
+15. A score that meets the top level's threshold counts toward that level in a `Sketch`, also after merges. No goal asks for more scores than the level that I named, or for a higher threshold than the top level's.
 
 ## Other rules
 - There's one approximate form for each kind of stream: `Sketch` for finished scores, and `KeyedSketch` for increments. The owner has settled this, and rule 5.
 - A user's own formula has a top level. Only straight lines and squares are endless. The owner has settled this too.
 - A score that equals a threshold meets it.
 - A finished score may be negative, and so may a listed threshold. A linear scale's first threshold and step are at least 1, and anything less is the caller's bug, which panics. The same goes for a precision or a capacity.
-- An endless scale stops at the last threshold that fits an Int.
 - A key exists from the time of its earliest increment, even one of 0. A key that has never been added counts toward nothing, even if a threshold is 0 or less.
 - Merging doesn't look for duplicates, so whatever both sides have seen counts twice.
 - A merge needs scales of the same kind with the same numbers. `standard()` is `linear(1, 1)`, and a tabulated scale is a listed one.

@@ -81,7 +81,7 @@ fn main() {
 
 **A `Sketch` may ask for a higher threshold than the scale's.** It rounds scores down, so it would count a score of 1,001 as 1,000. Past its next level, it asks for the lowest score that it wouldn't round below the level that you named. That's the threshold of a level which is higher by less than 1 part in `precision`. Up to level 2 × `precision`, nothing is rounded.
 
-If the scale ends before there's such a score, the goal has the level's own threshold, and asks for enough scores to climb the last levels one at a time. That can be many times the level, which a higher precision avoids. If it's more than an Int can count, `missing` is the largest Int, which is enough for the real level but not for the sketch to show it.
+If the scale ends before there's such a score, it asks for the top level's threshold. A score that meets that is never rounded, so no goal asks for more scores than the level that you named. An endless scale's top is the last threshold that fits an Int.
 
 A `KeyedSketch` always gives the scale's threshold, and counts the keys whose `total` has reached it.
 
@@ -165,8 +165,9 @@ Goals, for any level that you name:
 - A goal of `Scores` or `Tallies` says exactly how many items are missing.
 - A sketch's goal never has a lower threshold, or fewer missing, than the real scores or totals would give, also after merges. So meeting it is always enough for the real level.
 - Each score that meets a `Sketch`'s next goal leaves one fewer missing, and the last one raises the level.
-- Once you `add` the scores that a `Sketch`'s far goal asks for, it shows that level or a higher one, whatever other scores come between them. The proof leaves out a merge along the way, and a goal whose `missing` is the largest Int.
-- A `Sketch`'s threshold is at most that of a level about 1 part in `precision` higher. Every score that meets that higher threshold is counted, but lower ones may not be, so `missing` can be far above the real number. Near the top of a scale, where there's no such level, no limit is proved for a far goal.
+- Once you `add` the scores that a `Sketch`'s far goal asks for, it shows that level or a higher one, whatever other scores come between them. That holds for any level, but the proof leaves out a merge along the way.
+- A `Sketch`'s threshold is at most that of a level about 1 part in `precision` higher. Every score that meets that higher threshold is counted, but lower ones may not be, so `missing` can be far above the real number.
+- A `Sketch` counts every score that meets the top level's threshold toward each goal, also after merges, and shows the top level just when you have it. No goal has a higher threshold than the top level's, or more missing than the level that you named.
 - A `KeyedSketch`'s goal says exactly how many keys are missing by the totals that it has kept, so forgotten increments don't count. Each key whose `total` an `add` brings to the threshold leaves one fewer missing, and with none left it shows that level.
 
 Plans:

@@ -60,10 +60,9 @@ fn follow_goal(edit sketch: Sketch, level: Int, scores: [Int], at: Moment) {
   goal = sketch.goal_for(level) else return
   spec rank = sketch.scale.rank(goal.threshold)
   for done, score in scores {
-    invariant sketch.lacks(level, rank) <= max(
-      (old sketch).lacks(level, rank) - scores[..done].count(each => each >= goal.threshold),
-      0,
-    )
+    invariant sketch.counts(rank, level)
+    invariant sketch.lacks(level)
+      <= max((old sketch).lacks(level) - scores[..done].count(each => each >= goal.threshold), 0)
 
     sketch.add(score, at)
   }

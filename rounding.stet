@@ -95,11 +95,13 @@ spec fn place(rank: Int, precision: Positive) -> Int {
   if rank < 2 * precision { rank } else { precision + place(rank / 2, precision) }
 }
 
-// The round ranks of an Int have places below 64 * precision, and place 0 is left for one more.
-pub proof fn few_counters(counts: Map<Int, Int>, level: Int, precision: Positive) {
-  require every rank, _ in counts {
-    rank > 0 and (rank == level + 1 or is_round(rank, precision))
-  }
+// The round ranks of an Int have places below 64 * precision. Those past the next level's are at
+// least 2, which leaves places 0 and 1 for the next level and the top one.
+pub proof fn few_counters(counts: Map<Int, Int>, level: Int, top: Int, precision: Positive) {
+  require level >= 0,
+    every rank, _ in counts {
+      rank > level and (rank == level + 1 or rank == top or is_round(rank, precision))
+    }
 
   claim counts.size <= 64 * precision
 
@@ -110,17 +112,18 @@ pub proof fn few_counters(counts: Map<Int, Int>, level: Int, precision: Positive
 
   prove every i in 0..ranks.size {
     every j in 0..i {
-      counter_place(ranks[i], level, precision) != counter_place(ranks[j], level, precision)
+      counter_place(ranks[i], level, top, precision)
+        != counter_place(ranks[j], level, top, precision)
     }
   } by {
     places_differ(ranks[i], ranks[j], precision)
   }
 
-  pigeonhole_in_range(ranks, rank => counter_place(rank, level, precision), 0, 64 * precision)
+  pigeonhole_in_range(ranks, rank => counter_place(rank, level, top, precision), 0, 64 * precision)
 }
 
-spec fn counter_place(rank: Int, level: Int, precision: Positive) -> Int {
-  if rank == level + 1 { 0 } else { place(rank, precision) }
+spec fn counter_place(rank: Int, level: Int, top: Int, precision: Positive) -> Int {
+  if rank == level + 1 { 0 } else if rank == top { 1 } else { place(rank, precision) }
 }
 
 proof fn doubles_are_round(small: Int, bits: Int, precision: Positive) {

@@ -28,6 +28,7 @@ test "ranks of every size round to few values" {
     for rank in 1..1024 { values.add(round_down(rank << shift, precision)) }
   }
 
-  // The ladder may have one more counter, just above its level.
+  // The ladder may have two more counters, for the next level and the top one. Rank 1 only has a
+  // counter while it's the next level.
   expect values.size + 1 <= 64 * precision
 }

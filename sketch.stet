@@ -1,5 +1,6 @@
 // An approximate level of finished scores, in little memory. Each score's rank is rounded down, so
-// that many scores share one counter. Rounding down is why it never overstates the level.
+// that many scores share one counter. Rounding down is why it never overstates the level. The top
+// rank is left as it is, or the levels just below it would have no rank that counts toward them.
 
 import ./dates { Dates, is_dated_by_add, is_dated_by_merge }
 import ./ladder { Ladder }
@@ -24,6 +25,8 @@ pub DifferentPrecisions is Shown {
 pub type Sketch {
   pub readonly scale: Scale,
   pub readonly precision: Positive,
+  // The scale's top level, or 0 if it has no levels.
+  top_rank: Int,
   ladder: Ladder,
   dates: Dates,
   // Every score that was ever added. Only proofs have this list.
@@ -31,6 +34,7 @@ pub type Sketch {
   // The same scores, with their times.
   history: ProofOnly<List<Finished>>,
 }
+  claim @top_rank == @scale.rank(Int.max_value())
   claim reaches(@scale, @seen, @ladder.level)
 
   // No score is counted at a higher rank than its own.
@@ -56,8 +60,10 @@ pub type Sketch {
     }
   }
 
-  // Apart from the one for the next level, each counter is for a rounded rank.
-  claim every rank, _ in @ladder.counts { rank == @ladder.level + 1 or is_round(rank, @precision) }
+  // Apart from those for the next level and the top one, each counter is for a rounded rank.
+  claim every rank, _ in @ladder.counts {
+    rank == @ladder.level + 1 or rank == @top_rank or is_round(rank, @precision)
+  }
   claim @ladder.counts.size <= 64 * @precision
 
   claim @seen == scores_of(@history) and @dates.times == times_of(@history)
@@ -70,30 +76,15 @@ spec fn rounds_to_at_least(rank: Int, lowest: Int, precision: Int) -> Bool {
   (rank - (lowest - 1)) * precision >= rank
 }
 
-// How many more scores of a rank would make it show a level. Once it's past the rank that they're
-// rounded to, each level takes all of its scores anew.
-pub spec fn Sketch.lacks(self, level: Int, rank: Int) -> Int {
-  if level <= @ladder.level { return 0 }
-  first = min(level, max(rounded(rank, @precision), @ladder.level + 1))
-  levels_from(first, level) - @ladder.at_least(first)
+// How many more scores it has to count toward a level to show it.
+pub spec fn Sketch.lacks(self, level: Int) -> Int {
+  if level <= @ladder.level { 0 } else { level - @ladder.at_least(level) }
 }
 
-spec fn levels_from(first: Int, last: Int) -> Int {
-  decreases last - first
-
-  claim if first <= last { 2 * result == (first + last) * (last - first + 1) }
-  claim if first >= 0 { result >= last }
-
-  if first >= last { last } else { first + levels_from(first + 1, last) }
-}
-
-proof fn later_starts_skip_a_level(first: Int, later: Int, last: Int) {
-  require first >= 0
-  decreases later - first
-
-  claim if first < later <= last { levels_from(first, last) >= first + levels_from(later, last) }
-
-  if first < later { later_starts_skip_a_level(first + 1, later, last) }
+// Whether it would count a score of this rank toward a level, now or after any more scores.
+pub spec fn Sketch.counts(self, rank: Int, level: Int) -> Bool {
+  rank >= level
+    and (level <= @ladder.level + 1 or rank == @top_rank or rounded(rank, @precision) >= level)
 }
 
 pub fn Sketch.new(scale: Scale = Scale.standard(), precision: Positive = 100) -> Sketch {
@@ -102,6 +93,7 @@ pub fn Sketch.new(scale: Scale = Scale.standard(), precision: Positive = 100) ->
   Sketch {
     scale,
     precision,
+    top_rank: scale.rank(Int.max_value()),
     ladder: Ladder.new(),
     dates: Dates.new(),
     seen: proof_only([]),
@@ -122,8 +114,9 @@ pub fn Sketch.add(edit self, score: Int, at: Moment) {
   // No score takes it further from a level, and one that's high enough brings it nearer.
   claim every level: Positive {
     every asked: Positive {
-      @lacks(level, asked) <= max(
-        (old self).lacks(level, asked) - Int(asked >= level and @scale.meets(score, asked)),
+      @lacks(level) <= max(
+        (old self).lacks(level)
+          - Int((old self).counts(asked, level) and @scale.meets(score, asked)),
         0,
       )
     }
@@ -138,11 +131,13 @@ pub fn Sketch.add(edit self, score: Int, at: Moment) {
   }
 
   if rank > @ladder.level {
+    kept = if rank == @top_rank { rank } else { round_down(rank, @precision) }
+
     // A score that counts toward the next level is never rounded below it, so that `next` is right.
-    @ladder.lift(0, max(round_down(rank, @precision), @ladder.level + 1))
+    @ladder.lift(0, max(kept, @ladder.level + 1))
   }
 
-  proof few_counters(@ladder.counts, @ladder.level, @precision)
+  proof few_counters(@ladder.counts, @ladder.level, @top_rank, @precision)
   @dates.record(@ladder.level, at)
   @seen = proof_only(@seen + [score])
   @history = proof_only(@history + [Finished { score, at }])
@@ -171,7 +166,7 @@ pub fn Sketch.merge(edit self, other: Sketch)
   if @scale != other.scale { fail DifferentScales {} }
   if @precision != other.precision { fail DifferentPrecisions {} }
   @ladder.merge(other.ladder)
-  proof few_counters(@ladder.counts, @ladder.level, @precision)
+  proof few_counters(@ladder.counts, @ladder.level, @top_rank, @precision)
   @dates.merge(other.dates, @ladder.level)
   @seen = proof_only(@seen + other.seen)
   @history = proof_only(@history + other.history)
@@ -256,7 +251,7 @@ pub fn Sketch.goal_for(self, level: Int) -> Goal? {
 
   // It's enough for the sketch to show the level, as `follow_goal` in proved.stet spells out.
   claim if result is some(goal) {
-    goal.missing >= min(@lacks(level, @scale.rank(goal.threshold)), Int.max_value())
+    goal.missing == @lacks(level) and @counts(@scale.rank(goal.threshold), level)
   }
 
   proof @ladder.ahead_is_the_most()
@@ -264,31 +259,11 @@ pub fn Sketch.goal_for(self, level: Int) -> Goal? {
   if level <= @ladder.level { return Goal { level, threshold, missing: 0 } }
   if level == @ladder.level + 1 { return @next() }
 
-  // A score at the level's own threshold may be rounded below it, so ask for one that won't be.
-  if round_up(level, @precision) is some(rank) and @scale.threshold(rank) is some(higher) {
-    proof round_ranks_stay(rank, @precision)
-    proof rounding_keeps_order(rank, @scale.rank(higher), @precision)
-    return Goal { level, threshold: higher, missing: level - @ladder.count_from(level) }
-  }
-
-  // The scale ends before there is one. So from `first` on, a score is only counted toward the next
-  // level, and each level takes all of its scores anew.
-  first = max(round_down(level, @precision), @ladder.level + 1)
-  proof rounding_keeps_order(level, @scale.rank(threshold), @precision)
-  proof later_starts_skip_a_level(
-    first,
-    min(level, rounded(@scale.rank(threshold), @precision)),
-    level,
-  )
-  missing = sum_of_levels(first, level) - @ladder.count_from(first)
-
-  // A Goal can't ask for more than the largest Int. That many are enough for the real level.
-  Goal { level, threshold, missing: Int(min(missing, Int.max_value())) }
-}
-
-// Adds up the levels from `first` to `last`.
-fn sum_of_levels(first: Positive, last: Positive) -> i128 {
-  claim if first <= last { result == levels_from(first, last) }
-
-  (i128(first) + last) * (last - first + 1) / 2
+  // A score at the level's own threshold may be rounded below it, so ask for one that won't be:
+  // that of the next round rank, or of the top one if the scale ends first.
+  rank = min(round_up(level, @precision) else @top_rank, @top_rank)
+  higher = try @scale.threshold(rank)
+  proof round_ranks_stay(rank, @precision)
+  proof rounding_keeps_order(rank, @scale.rank(higher), @precision)
+  Goal { level, threshold: higher, missing: level - @ladder.count_from(level) }
 }

@@ -9,6 +9,7 @@ fn add_band(edit sketch: Sketch, bits: Int) {
 test "a sketch holds few counters, whatever the size of its scores" {
   precision = each(1, 3, 10)
   var sketch = Sketch.new(precision: precision)
+  if each(false, true) { sketch.add(Int.max_value(), Moment.epoch()) }
   for bits in 1..63 {
     add_band(edit sketch, bits)
     expect sketch.ladder.counts.size <= 64 * precision

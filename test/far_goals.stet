@@ -1,7 +1,7 @@
-// Asks sketches that keep a million counters or keys for near and far goals, meets one, and prints
+// Asks sketches that keep a million counters or keys for near and far goals, meets two, and prints
 // the times. A sketch that walked up the levels to a far one would never finish.
 
-import eddington { Goal, KeyedSketch, Sketch }
+import eddington { Goal, KeyedSketch, Scale, Sketch }
 
 const count = 2_000_000
 const time_limit = 10s
@@ -54,8 +54,17 @@ fn meet_a_rounded_goal() {
   report("{goal.missing} more scores of {goal.threshold}", start, is_right)
 }
 
+fn reach_the_top_of_a_long_list() {
+  var sketch = Sketch.new(Scale.listed(List.filled_by(count, at => at + 1)))
+  start = Clock.monotonic()
+  goal = sketch.goal_for(count) else fail Problem.wrong_answer
+  for _ in 0..goal.missing { sketch.add(goal.threshold, Moment.epoch()) }
+  report("the top of a list", start, goal.missing == count and sketch.level() == count)
+}
+
 fn main() {
   ask_a_fine_sketch()
   ask_a_keyed_sketch()
   meet_a_rounded_goal()
+  reach_the_top_of_a_long_list()
 }
