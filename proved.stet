@@ -125,10 +125,11 @@ proof fn just_enough_make_the_level(scale: Scale, scores: [Int], named: Int, lev
 
 // Generic code is proved for the types that it's used with, here and again in each importer's
 // release. A Date is among these because its own rule, on the length of a month, slows the prover.
+// It catches nothing, so it only compiles while no keyed call's failure depends on the type of key.
 pub fn use_common_keys(scale: Scale, number: Int, name: Text, day: Date, amount: Int, at: Moment) {
-  use_key<Int>(scale, number, amount, at) catch _ {}
-  use_key<Text>(scale, name, amount, at) catch _ {}
-  use_key<Date>(scale, day, amount, at) catch _ {}
+  use_key<Int>(scale, number, amount, at)
+  use_key<Text>(scale, name, amount, at)
+  use_key<Date>(scale, day, amount, at)
 }
 
 fn use_key<K: Key + Copy + Owned>(scale: Scale, key: K, amount: Int, at: Moment) {
