@@ -112,9 +112,7 @@ fn main() {
 
   // Monday's ride can be uploaded late, but Thursday's can't go to Monday.
   days.add("mon", 2, end_of_day(1) - 1h)
-  days.add("mon", 2, end_of_day(4) - 1h) catch TooLate(refusal) {
-    Console.print("{refusal.key} is over")  // mon is over
-  }
+  days.add("mon", 2, end_of_day(4) - 1h) catch TooLate(_) { Console.print("mon is over") }
 }
 ```
 
@@ -123,10 +121,11 @@ fn main() {
 | `cheapest_plan_for(level)` | Returns the `Plan` for the goal of any level. For a level that you have, it's empty and costs 0. |
 | `close(key, at)` | Closes a key of `Tallies` for good, or moves its closing earlier. The key needn't have been added, and closing doesn't make it exist. |
 | `closed_at(key)` | Returns when a key was closed, or none. |
+| `late_key(other)` | Returns a key that makes it too late to merge `other` (any one of several), or none. |
 
 No plan tops up a closed key, whatever its closing time, and a plan's new keys have to be ones that were neither added nor closed. A closed key still counts toward levels, goals and dates. After a merge, a key is closed if it was on either side, at the earlier time.
 
-An `add`, a `close` or a `merge` fails with `TooLate` if it would leave a key with an increment later than its closing, even one of 0. The failure's `key` is the one at fault, or any one of several. It comes after `NegativeIncrement` or `DifferentScales`, and before `Overflow`. Its type is `TooLate<K>`, and Stet lets a function fail with that for only one K. So a function that uses tallies with two types of key has to catch it for one of them.
+An `add`, a `close` or a `merge` fails with `TooLate` if it would leave a key with an increment later than its closing, even one of 0. It comes after `NegativeIncrement` or `DifferentScales`, and before `Overflow`. It doesn't hold the key, so one function can use tallies with any types of key. After a merge is refused, `late_key` finds one at fault.
 
 ## Scales
 Level n takes n items that each reached the threshold of level n.
@@ -177,6 +176,7 @@ Plans:
 
 Closed keys:
 - A closed key never has an increment later than its closing, in any order of adds, closings and merges. A call that would give it one is refused.
+- `late_key` gives a key just when one side has an increment later than the other's closing, and that key has one.
 - A key's closing is the earliest that was accepted, on either side of a merge.
 - `close` changes nothing but that key's closing, so no level, total, goal or date.
 
@@ -195,6 +195,6 @@ A precision, a capacity and a linear scale's numbers have to be at least 1. When
 - That a `Sketch`'s far goal is the least that would do: no fewer scores of its threshold would show the level, and the threshold is raised no further than it has to be.
 - The order of a plan's top-ups, that of keys that tie it picks the one that was added first (whatever their dates), and that a key which exists is picked before a new one.
 - That a `KeyedSketch` treats keys that tie alike (each is about as likely to stay), that it frees the memory of those it forgets, and that small increments to one key at a time get to its goal.
-- Which scales count as the same, which failure a refused call gives, what it says and which key it names, and the defaults.
+- Which scales count as the same, which failure a refused call gives, what it says, and the defaults.
 
 Most are compared with a slow model that keeps and sorts everything, on short streams with many ties and on wide ones with hundreds of keys and amounts of every size. test/large.stet runs streams of two million scores through each tracker, checks the answers, and prints the times. test/long_history.stet dates two million increments in order, backwards, shuffled and merged, and allows 10 seconds for each. test/closed_keys.stet closes a million keys, merges them and plans for the highest level, with the same limit. test/far_goals.stet asks for the goals of sketches that keep a million counters or two million keys. test/release_with_dates.sh releases programs that import the package and merge trackers keyed by date.

@@ -2,6 +2,14 @@
 
 import ./increments { Increment }
 
+// The call would leave a key with an increment that's later than its closing. It doesn't hold the
+// key, since a function could then fail with it for only one type of key.
+pub data TooLate {}
+
+pub TooLate is Shown {
+  fn text(self) -> Text { "a key would have an increment later than its closing" }
+}
+
 pub spec fn has_increment_after<K: Key>(history: [Increment<K>], key: K, at: Moment) -> Bool {
   any increment in history { increment.key == key and increment.at > at }
 }

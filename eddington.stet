@@ -3,6 +3,7 @@
 
 pub module
 
+import ./closings
 import ./keyed_sketch
 import ./levels
 import ./plans
@@ -34,13 +35,5 @@ pub type FallingScale = scale.FallingScale
 pub type DifferentScales = scale.DifferentScales
 pub type DifferentPrecisions = sketch.DifferentPrecisions
 pub type NegativeIncrement = totals.NegativeIncrement
+pub type TooLate = closings.TooLate
 pub type Overflow = levels.Overflow
-
-// The call would leave this key with an increment that's later than its closing. It's declared here
-// because a caller can't write `catch TooLate(e)` with a generic alias.
-pub data TooLate<K: Owned> { key: K }
-
-// The message leaves out the key, since not every type of key can be shown.
-pub TooLate<K: Owned> is Shown {
-  fn text(self) -> Text { "a key would have an increment later than its closing" }
-}

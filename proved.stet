@@ -1,7 +1,7 @@
 // Laws that no single method can state. This file is only here for its proofs.
 
 import time { Date }
-import ./eddington { TooLate }
+import ./closings { TooLate }
 import ./keyed_sketch { KeyedSketch }
 import ./levels { Goal, Overflow, count_toward, is_goal_for, is_level, reaches }
 import ./scale { Positive, Scale }
@@ -71,7 +71,7 @@ fn follow_goal(edit sketch: Sketch, level: Int, scores: [Int], at: Moment) {
 // Making the increments that a plan lists gives the level that was named, unless the level was
 // higher already. None of them is refused, whatever its time. `unused` supplies the new keys.
 fn follow_plan<K: Key + Copy + Owned>(edit tallies: Tallies<K>, level: Int, unused: [K], at: Moment)
-    fails NegativeIncrement | TooLate<K> | Overflow {
+    fails NegativeIncrement | TooLate | Overflow {
   spec has_enough_keys = unused.size >= level
     and unused.all_distinct(key => key)
     and every key in unused {
@@ -149,10 +149,12 @@ fn use_key<K: Key + Copy + Owned>(scale: Scale, key: K, amount: Int, at: Moment)
     tallies.reached_at(),
     tallies.total(key),
     tallies.closed_at(key),
+    tallies.late_key(tallies),
     sketch.level(),
     sketch.reached_at(),
     sketch.next(),
     sketch.goal_for(amount),
     sketch.total(key),
+    sketch.has_forgotten(),
   )
 }

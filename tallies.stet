@@ -1,9 +1,8 @@
 // The exact level of scores that grow by increments, such as the citations of each paper.
 
 import ./closings {
-  close_all, close_by, earlier, has_increment_after, is_on_time, merged_sides_are_on_time,
+  TooLate, close_all, close_by, earlier, has_increment_after, is_on_time, merged_sides_are_on_time,
 }
-import ./eddington { TooLate }
 import ./increments {
   Increment, dated_by_the_one_that_completes_it, has_true_totals, is_first_reached_at, is_within,
   ladder_is_true, later_ones_keep_the_date, order_keeps_the_date, totals_follow_an_increment,
@@ -77,7 +76,7 @@ pub fn Tallies.new(scale: Scale = Scale.standard()) -> Tallies<K> {
 // Adds to a key's total, at the time `at`. A new key starts at 0. A closed key takes only those
 // increments that are at or before its closing.
 pub fn Tallies.add(edit self, key: K, amount: Int, at: Moment)
-    fails NegativeIncrement | TooLate<K> | Overflow {
+    fails NegativeIncrement | TooLate | Overflow {
   spec sum = (old self).total(key) + amount
   spec is_late = (old self).closed_at(key) is some(closing) and at > closing
 
@@ -103,7 +102,7 @@ pub fn Tallies.add(edit self, key: K, amount: Int, at: Moment)
   claim identical(@closed, old @closed)
 
   if amount < 0 { fail NegativeIncrement { amount } }
-  if @closed.get(key) is some(closing) and at > closing { fail TooLate<K> { key } }
+  if @closed.get(key) is some(closing) and at > closing { fail TooLate {} }
   level_before = @ladder.level
   proof ladder_is_true(@scale, @history, @totals, @ladder)
   position = credit(@scale, edit @totals, edit @ladder, key, amount)
@@ -129,7 +128,7 @@ pub fn Tallies.add(edit self, key: K, amount: Int, at: Moment)
 
 // Closes a key at the time `at`, unless it was closed earlier. From then on no plan tops it up, and
 // it takes no increment that's later than its closing. It needn't have been added.
-pub fn Tallies.close(edit self, key: K, at: Moment) fails TooLate<K> {
+pub fn Tallies.close(edit self, key: K, at: Moment) fails TooLate {
   claim fails == has_increment_after(old @history, key, at)
   claim if fails {
     identical(self, old self)
@@ -144,23 +143,45 @@ pub fn Tallies.close(edit self, key: K, at: Moment) fails TooLate<K> {
   // Levels, totals, goals and dates come from the other fields.
   claim identical(self, Tallies<K> { ..old self, closed: @closed })
 
-  @check_closing(key, at)
+  if @is_late(key, at) { fail TooLate {} }
   close_by(edit @closed, key, at)
 }
 
 // Returns when a key was closed, or none if it hasn't been.
 pub fn Tallies.closed_at(self, key: K) -> Moment? { @closed.get(key) }
 
-// Fails if a key has an increment that's later than a closing.
-fn Tallies.check_closing(self, key: K, closing: Moment) fails TooLate<K> {
-  claim fails == has_increment_after(@history, key, closing)
+// Whether a key has an increment that's later than a closing.
+fn Tallies.is_late(self, key: K, closing: Moment) -> Bool {
+  claim result == has_increment_after(@history, key, closing)
 
-  if @latest.is_after(@totals.position(key), closing) { fail TooLate<K> { key } }
+  @latest.is_after(@totals.position(key), closing)
+}
+
+// Returns a key that makes it too late to merge `other`, or none if there isn't one. That's a key
+// which one side has closed, and to which the other side has a later increment.
+pub fn Tallies.late_key(self, other: Tallies<K>) -> K? {
+  claim (result is none)
+    == (is_on_time(@history, other.closed) and is_on_time(other.history, @closed))
+  claim if result is some(key) {
+    (other.closed_at(key) is some(theirs) and has_increment_after(@history, key, theirs))
+      or (@closed_at(key) is some(ours) and has_increment_after(other.history, key, ours))
+  }
+
+  // Both loops go through the keys of `other`, so that a small merge into a large tally is quick.
+  for key, closing in other.closed {
+    if @is_late(key, closing) { return key }
+  }
+
+  for key, _ in other.totals {
+    if @closed.get(key) is some(closing) and other.is_late(key, closing) { return key }
+  }
+
+  none
 }
 
 // Adds all of `other`'s increments and closings, each to the same key here. It takes time and
 // memory in proportion to how many there are, so merge the smaller tracker into the larger.
-pub fn Tallies.merge(edit self, other: Tallies<K>) fails DifferentScales | TooLate<K> | Overflow {
+pub fn Tallies.merge(edit self, other: Tallies<K>) fails DifferentScales | TooLate | Overflow {
   spec is_late =
     not (is_on_time(old @history, other.closed) and is_on_time(other.history, old @closed))
 
@@ -186,12 +207,7 @@ pub fn Tallies.merge(edit self, other: Tallies<K>) fails DifferentScales | TooLa
   }
 
   if @scale != other.scale { fail DifferentScales {} }
-
-  // Both loops go through the keys of `other`, so that a small merge into a large tally is quick.
-  for key, closing in other.closed { @check_closing(key, closing) }
-  for key, _ in other.totals {
-    if @closed.get(key) is some(closing) { other.check_closing(key, closing) }
-  }
+  if @late_key(other) is not none { fail TooLate {} }
 
   credit_all(@scale, edit @totals, edit @ladder, other.totals)
   @latest.merge(@totals, other.latest, other.totals)

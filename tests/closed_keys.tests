@@ -34,13 +34,13 @@ test "a closed key takes a late upload, but nothing from after its closing" {
   tallies.close("b", day(3))
   tallies.add("b", 1, day(3))
   expect tallies.level() == 2 and tallies.reached_at() == day(3)
-  expect tallies.add("b", 0, day(4)) fails TooLate { key: "b" }
-  expect tallies.add("b", 0, day(3) + 1us) fails TooLate { key: "b" }
-  expect tallies.add("b", Int.max_value(), day(4)) fails TooLate { key: "b" }
+  expect tallies.add("b", 0, day(4)) fails TooLate {}
+  expect tallies.add("b", 0, day(3) + 1us) fails TooLate {}
+  expect tallies.add("b", Int.max_value(), day(4)) fails TooLate {}
   expect tallies.add("b", Int.max_value(), day(3)) fails Overflow {}
   expect tallies.add("b", -1, day(4)) fails NegativeIncrement { amount: -1 }
   expect tallies.close("b", day(9)) succeeds
-  expect tallies.close("b", day(2)) fails TooLate { key: "b" }
+  expect tallies.close("b", day(2)) fails TooLate {}
   expect tallies.total("b") == 2 and tallies.closed_at("b") == day(3)
   expect tallies.closed_at("a") is none
 }
@@ -65,12 +65,25 @@ test "a merge closes a key at the earlier time" {
 test "a merge is refused if one side has an increment after the other's closing" {
   var (ours, theirs) = two_sides()
   theirs.add("a", 0, day(7))
-  expect ours.merge(theirs) fails TooLate { key: "a" }
-  expect theirs.merge(ours) fails TooLate { key: "a" }
+  expect ours.merge(theirs) fails TooLate {}
+  expect theirs.merge(ours) fails TooLate {}
+  expect ours.late_key(theirs) == "a" and theirs.late_key(ours) == "a"
   expect ours.totals == Map.of_pairs([("a", 2)]) and ours.closed_at("a") == day(5)
   expect ours.level() == 1 and ours.reached_at() == day(1)
   expect theirs.totals == Map.of_pairs([("a", 1), ("b", 3)]) and theirs.closed_at("a") == day(8)
   expect theirs.level() == 1 and theirs.reached_at() == day(4)
+}
+
+test "a refused merge's key at fault can be found from either side" {
+  var closed = tallies_of([]), late = tallies_of([("b", 1, 6), ("a", 0, 7)])
+  closed.close("a", day(5))
+  expect closed.merge(late) fails TooLate {}
+  expect late.merge(closed) fails TooLate {}
+  expect closed.totals.is_empty() and closed.level() == 0 and closed.closed_at("a") == day(5)
+  expect late.totals == Map.of_pairs([("b", 1), ("a", 0)]) and late.closed_at("a") is none
+  expect late.level() == 1 and late.reached_at() == day(6)
+  expect closed.late_key(late) == "a" and late.late_key(closed) == "a"
+  expect late.late_key(late) is none
 }
 
 test "a merge is too late after different scales, and before an overflow" {
@@ -80,7 +93,8 @@ test "a merge is too late after different scales, and before an overflow" {
   ours.close("late", day(5))
   if each(false, true) { swap(edit ours, edit theirs) }
   if scale == Scale.standard() {
-    expect ours.merge(theirs) fails TooLate { key: "late" }
+    expect ours.merge(theirs) fails TooLate {}
+    expect ours.late_key(theirs) == "late"
   } else {
     expect ours.merge(theirs) fails DifferentScales {}
   }
@@ -100,7 +114,7 @@ test "closing a key doesn't make it exist" {
   tallies.close("z", day(5))
   expect tallies.level() == 1 and not tallies.totals.has("z")
   expect describe(tallies.cheapest_plan_for(2)) == "1 new, cost 0"
-  expect tallies.add("z", 0, day(6)) fails TooLate { key: "z" }
+  expect tallies.add("z", 0, day(6)) fails TooLate {}
   tallies.add("z", 0, day(4))
   expect tallies.level() == 2 and tallies.reached_at() == day(4)
 }
@@ -112,7 +126,7 @@ test "input in order is dated without a sort, whenever its keys are closed" {
     tallies.add(n, 10, day(n))
     tallies.close(n, day(900 - n))
     tallies.close(-1 - n, day(-n))
-    expect tallies.add(-1 - n, 1, day(1 - n)) fails TooLate { key: -1 - n }
+    expect tallies.add(-1 - n, 1, day(1 - n)) fails TooLate {}
     expect sim.bytes_allocated(() => { _ = tallies.reached_at() }) == 0
   }
 

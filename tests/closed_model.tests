@@ -81,8 +81,12 @@ fn take_step(edit tallies: Tallies<Int>, step: Step, other: Tallies<Int>) -> Int
       :merge => tallies.merge(other)
       :switch => {}
     }
-  } catch TooLate(refusal) {
-    return refusal.key
+  } catch TooLate(_) {
+    return match step {
+      :add(increment) => increment.key
+      :close(closing) => closing.key
+      else => tallies.late_key(other) else panic("a merge that's too late has a key at fault")
+    }
   }
 
   none

@@ -28,4 +28,4 @@ expect "{DifferentScales {}}" == "the trackers have different scales"
 expect "{DifferentPrecisions {}}" == "the sketches have different precisions"
 expect "{NegativeIncrement { amount: -3 }}" == "the increment -3 is negative"
 expect "{Overflow {}}" == "a total would be too large for an Int"
-expect "{TooLate<Int> { key: 7 }}" == "a key would have an increment later than its closing"
+expect "{TooLate {}}" == "a key would have an increment later than its closing"
