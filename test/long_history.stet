@@ -43,6 +43,27 @@ fn ask_every_time() {
   report("in order, asked after each", start, tallies)
 }
 
+// The merge leaves the first few increments out of order, but only until the level is raised.
+fn ask_every_time_after_a_merge() {
+  start = Clock.monotonic()
+  var tallies = Tallies<Int>.new(), other = Tallies<Int>.new()
+  other.add(0, 1, Moment.from_seconds(5))
+  tallies.merge(other)
+  for second in 0..1_000_000 {
+    add_second(edit tallies, second)
+    if tallies.reached_at() is none { fail Problem.wrong_date }
+    if second % keys == 0 { check_time(start) }
+  }
+
+  tallies.merge(Tallies<Int>.new())
+  for _ in 0..10_000 {
+    if tallies.reached_at() != Moment.from_seconds(999_999) { fail Problem.wrong_date }
+    check_time(start)
+  }
+
+  report("after a merge, asked after each", start, tallies)
+}
+
 fn ask_once(name: Str, seconds: [Int]) {
   start = Clock.monotonic()
   var tallies = Tallies<Int>.new()
@@ -65,6 +86,7 @@ fn merge_in_parts(seconds: [Int]) {
 
 fn main() {
   ask_every_time()
+  ask_every_time_after_a_merge()
   var seconds = List.filled_by(count, at => count - 1 - at), rng = random.new(1)
   ask_once("backwards", seconds)
   rng.shuffle(edit seconds)

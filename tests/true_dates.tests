@@ -103,6 +103,30 @@ test "input in order is dated without a sort, even with ties and refused calls" 
   expect tallies.level() == 10 and tallies.reached_at() == day(33)
 }
 
+test "merging in an empty tally doesn't make a date take a sort" {
+  var tallies = tallies_of([("a", 1, day(1))])
+  tallies.merge(Tallies<Text>.new())
+  expect sim.bytes_allocated(() => { _ = tallies.reached_at() }) == 0
+  expect tallies.reached_at() == day(1)
+}
+
+test "a level that's raised after a merge is dated by the latest increment only if it was needed" {
+  var tallies = tallies_of([("a", 2, day(5))])
+  tallies.merge(tallies_of([("b", 1, day(9))]))
+  tallies.add("b", 1, day(7))
+  expect tallies.level() == 2 and tallies.reached_at() == day(9)
+
+  for (key, amount, number) in [("a", 1, 10), ("b", 1, 10), ("c", 3, 11)] {
+    tallies.add(key, amount, day(number))
+  }
+
+  expect tallies.level() == 3 and tallies.reached_at() == day(11)
+  expect sim.bytes_allocated(() => { _ = tallies.reached_at() }) == 0
+
+  tallies.add("c", 3, day(2))
+  expect tallies.level() == 3 and tallies.reached_at() == day(10)
+}
+
 test "times that are a microsecond apart are told apart" {
   tallies = tallies_of([3, 1, 2].map(n => ("key {n}", 2, day(9) + 1us * n)))
   expect tallies.level() == 2 and tallies.reached_at() == day(9) + 2us
