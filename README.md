@@ -59,7 +59,9 @@ When a `KeyedSketch` has too many keys, it keeps the half with the highest total
 
 `Tallies` also has `total(key)`, the Map `totals`, and `cheapest_plan()` for the next level. A `Plan` has the `top_ups` for keys that exist, how many `new_keys` are needed too, and the `cost` of it all.
 
-An `add` or a `close` takes constant or logarithmic time, amortized. `Scores.reached_at` and `Scores.goal_for` take time in proportion to the level that you have. In the other trackers, `goal_for` and the plans go through the keys or counters that are kept, however high the level that you name. `Tallies.reached_at` answers at once as long as the increments have come in order of time (ties are fine), with no merge, whatever you've closed. Otherwise each call sorts a copy of them all, so ask once, after a batch. `Sketch.merge` goes through the counters of both sides, however small the other one is.
+An `add` or a `close` takes constant or logarithmic time, amortized. `Scores.reached_at` and `Scores.goal_for` take time in proportion to the level that you have. In the other trackers, `goal_for` and the plans go through the keys or counters that are kept, however high the level that you name. `Sketch.merge` goes through the counters of both sides, however small the other one is.
+
+`Tallies.reached_at` answers at once while the increments come in order of time (ties are fine), whatever you've closed. After one that's out of order, or a merge that brings in any, each call sorts a copy of them all, so ask once, after a batch. That ends when the level is raised by an increment that's no earlier than any other in the tally. So a mistyped year in the future keeps it slow.
 
 A call that's refused changes nothing. `merge` fails with `DifferentScales` or `DifferentPrecisions`, a keyed `add` with `NegativeIncrement`, and either with `Overflow` if a total or a count would outgrow an Int. `Tallies` can also fail with `TooLate`, as below.
 
@@ -191,10 +193,10 @@ The proofs cover calls that return, and keys of Int, Text and `time.Date`. They 
 A precision, a capacity and a linear scale's numbers have to be at least 1. Whenever `Tallies` sorts its increments to find a date, it checks that they reach its level. Some indexes, sums and internal conditions are checked too. Any of these panics if it fails.
 
 ## What's only tested
-- That `Tallies` dates input in order without a sort, whatever is closed, and that a `KeyedSketch`'s memory doesn't grow with its stream.
+- That `Tallies` only sorts to find a date when it's said to above, and that a `KeyedSketch`'s memory doesn't grow with its stream.
 - That a `Sketch`'s far goal is the least that would do: no fewer scores of its threshold would show the level, and the threshold is raised no further than it has to be.
 - The order of a plan's top-ups, that of keys that tie it picks the one that was added first (whatever their dates), and that a key which exists is picked before a new one.
 - That a `KeyedSketch` treats keys that tie alike (each is about as likely to stay), that it frees the memory of those it forgets, and that small increments to one key at a time get to its goal.
 - Which scales count as the same, which failure a refused call gives, what it says, and the defaults.
 
-Most are compared with a slow model that keeps and sorts everything, on short streams with many ties and on wide ones with hundreds of keys and amounts of every size. test/large.stet runs streams of two million scores through each tracker, checks the answers, and prints the times. test/long_history.stet dates two million increments in order, backwards, shuffled and merged, and allows 10 seconds for each. test/closed_keys.stet closes a million keys, merges them and plans for the highest level, with the same limit. test/far_goals.stet asks for the goals of sketches that keep a million counters or two million keys. test/release_with_dates.sh releases programs that import the package and merge trackers keyed by date.
+Most are compared with a slow model that keeps and sorts everything, on short streams with many ties and on wide ones with hundreds of keys and amounts of every size. test/large.stet runs streams of two million scores through each tracker, checks the answers, and prints the times. test/long_history.stet dates two million increments in order, backwards, shuffled and merged, asks after each of a million that follow a merge, and allows 10 seconds for each. test/closed_keys.stet closes a million keys, merges them and plans for the highest level, with the same limit. test/far_goals.stet asks for the goals of sketches that keep a million counters or two million keys. test/release_with_dates.sh releases programs that import the package and merge trackers keyed by date.

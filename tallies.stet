@@ -5,8 +5,8 @@ import ./closings {
 }
 import ./increments {
   Increment, dated_by_the_one_that_completes_it, has_true_totals, is_first_reached_at, is_within,
-  ladder_is_true, later_ones_keep_the_date, order_keeps_the_date, totals_follow_an_increment,
-  true_totals_add_up,
+  ladder_is_true, later_ones_keep_the_date, no_history_leaves_no_totals, order_keeps_the_date,
+  totals_follow_an_increment, true_totals_add_up,
 }
 import ./ladder { Ladder }
 import ./latest { Latest }
@@ -27,10 +27,10 @@ pub type Tallies<K: Key + Copy + Owned> {
   ladder: Ladder,
   // Every increment that was accepted or merged in.
   history: List<Increment<K>>,
-  // Whether they all came in order of time, with no merge.
-  is_in_order: Bool,
-  // The time of the last `add` that raised the level. While `is_in_order`, that's the level's date.
-  raised_at: Moment?,
+  // The latest of their times.
+  newest: Moment?,
+  // The level's date, if it's known without a sort.
+  known_date: Moment?,
   // When each closed key was closed. It needn't be among the totals.
   closed: Map<K, Moment>,
   latest: Latest,
@@ -38,16 +38,10 @@ pub type Tallies<K: Key + Copy + Owned> {
   claim is_counted(@scale, @totals, @ladder)
   claim (every increment in @history { increment.amount >= 0 }) and is_within(@totals, @history)
   claim has_true_totals(@totals, @history)
-  claim if @is_in_order and @history.last() is some(last) {
-    every increment in @history { increment.at <= last.at }
-  }
-
-  claim if @raised_at is some(date) {
-    any increment in @history { increment.at == date }
-  }
-
-  claim if @is_in_order {
-    is_first_reached_at(@scale, @history, @ladder.level, @raised_at)
+  claim every increment in @history { @newest is some(newest) and increment.at <= newest }
+  claim if @known_date is some(date) {
+    is_first_reached_at(@scale, @history, @ladder.level, date)
+      and any increment in @history { increment.at == date }
   }
 
   claim is_on_time(@history, @closed)
@@ -66,8 +60,8 @@ pub fn Tallies.new(scale: Scale = Scale.standard()) -> Tallies<K> {
     totals: Map(),
     ladder: Ladder.new(),
     history: [],
-    is_in_order: true,
-    raised_at: none,
+    newest: none,
+    known_date: none,
     closed: Map(),
     latest: Latest.new(),
   }
@@ -108,20 +102,25 @@ pub fn Tallies.add(edit self, key: K, amount: Int, at: Moment)
   position = credit(@scale, edit @totals, edit @ladder, key, amount)
   proof totals_follow_an_increment(old @totals, @history, Increment { key, amount, at }, @totals)
   @latest.record(position, at)
-  if @ladder.level > level_before { @raised_at = at }
-  if @history.last() is some(last) and at < last.at { @is_in_order = false }
+  if @newest is some(newest) and at < newest {
+    @known_date = none
+  } else {
+    @newest = at
+    if @ladder.level > level_before { @known_date = at }
+  }
+
   @history.push(Increment { key, amount, at })
 
-  // In order of time, this increment either completes the level or comes too late to date it.
+  // If none is later, this increment either completes the level or comes too late to date it.
   spec added = Increment { key, amount, at }
   proof ladder_is_true(@scale, @history, @totals, @ladder)
-  prove if @is_in_order {
-    is_first_reached_at(@scale, @history, @ladder.level, @raised_at)
+  prove if @known_date is not none {
+    is_first_reached_at(@scale, @history, @ladder.level, @known_date)
   } by {
     if @ladder.level > level_before {
       dated_by_the_one_that_completes_it(@scale, old @history, added, [], @ladder.level)
     } else {
-      later_ones_keep_the_date(@scale, old @history, added, @ladder.level, @raised_at)
+      later_ones_keep_the_date(@scale, old @history, added, @ladder.level, @known_date)
     }
   }
 }
@@ -217,7 +216,11 @@ pub fn Tallies.merge(edit self, other: Tallies<K>) fails DifferentScales | TooLa
   proof merged_sides_are_on_time(@history, old @closed, other.history, other.closed, @closed)
   proof true_totals_add_up(old @totals, @history, other.totals, other.history, @totals)
   @history.extend(other.history)
-  @is_in_order = false
+  proof no_history_leaves_no_totals(other.totals, other.history)
+  if other.newest is some(theirs) {
+    @newest = max(@newest else theirs, theirs)
+    @known_date = none
+  }
 }
 
 // Returns a key's total, which is 0 if it has never been added.
@@ -233,8 +236,9 @@ pub fn Tallies.level(self) -> Int {
   @ladder.level
 }
 
-// Returns the first moment by which the increments reach the level, or none at level 0. It answers
-// at once if they all came in order of time, with no merge. Otherwise each call sorts them.
+// Returns the first moment by which the increments reach the level, or none at level 0. After an
+// increment out of order, or a merge that brings in any, each call sorts them all. That lasts until
+// the level is raised by one that's no earlier than any other. Otherwise it answers at once.
 pub fn Tallies.reached_at(self) -> Moment? {
   claim (result is none) == (@level() == 0)
   claim is_first_reached_at(@scale, @history, @level(), result)
@@ -243,7 +247,7 @@ pub fn Tallies.reached_at(self) -> Moment? {
   }
 
   if @ladder.level == 0 { return none }
-  if @is_in_order { @raised_at } else { date_by_replay(@scale, @history, @ladder.level) }
+  @known_date else date_by_replay(@scale, @history, @ladder.level)
 }
 
 // Counts the increments again in order of time, and returns the time of the one that completes a
