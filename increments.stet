@@ -105,8 +105,6 @@ pub proof fn no_history_leaves_no_totals<K: Key>(totals: Map<K, Int>, history: [
   require is_within(totals, history)
 
   claim if times_of(history).is_empty() { totals.is_empty() }
-
-  prove totals.is_empty() or was_added(history, totals.key_at(0))
 }
 
 // Forgetting keys overstates no total, but the totals are no longer the true ones.
@@ -120,6 +118,7 @@ pub proof fn forgetting_shows<K: Key>(
   claim is_within(kept, history)
   claim if kept.size < totals.size { not has_true_totals(kept, history) }
 
+  // True totals would have every key that was added, and so at least as many.
   if has_true_totals(kept, history) {
     pigeonhole(totals.entry_list(), entry => entry.key, kept.entry_list().map(entry => entry.key))
   }
@@ -343,8 +342,6 @@ pub proof fn order_keeps_the_date<K: Key>(
     truly_reaches(scale, until(reordered, at), level)
       == truly_reaches(scale, until(history, at), level)
   } by {
-    prove is_permutation(until(history, at), until(reordered, at))
-
     // Reordering changes no key's total, so each list reaches as far as the other.
     as_much_reaches_as_far(scale, until(history, at), until(reordered, at), level)
     as_much_reaches_as_far(scale, until(reordered, at), until(history, at), level)

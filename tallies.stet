@@ -113,7 +113,6 @@ pub fn Tallies.add(edit self, key: K, amount: Int, at: Moment)
 
   // If none is later, this increment either completes the level or comes too late to date it.
   spec added = Increment { key, amount, at }
-  proof ladder_is_true(@scale, @history, @totals, @ladder)
   prove if @known_date is not none {
     is_first_reached_at(@scale, @history, @ladder.level, @known_date)
   } by {
