@@ -193,10 +193,10 @@ The proofs cover calls that return, and keys of Int, Text and `time.Date`. They 
 A precision, a capacity and a linear scale's numbers have to be at least 1. Whenever `Tallies` sorts its increments to find a date, it checks that they reach its level. Some indexes, sums and internal conditions are checked too. Any of these panics if it fails.
 
 ## What's only tested
-- That `Tallies` only sorts to find a date when it's said to above, and that a `KeyedSketch`'s memory doesn't grow with its stream.
+- That `Tallies` sorts to find a date only in the cases given above, and that a `KeyedSketch`'s memory doesn't grow with its stream.
 - That a `Sketch`'s far goal is the least that would do: no fewer scores of its threshold would show the level, and the threshold is raised no further than it has to be.
 - The order of a plan's top-ups, that of keys that tie it picks the one that was added first (whatever their dates), and that a key which exists is picked before a new one.
 - That a `KeyedSketch` treats keys that tie alike (each is about as likely to stay), that it frees the memory of those it forgets, and that small increments to one key at a time get to its goal.
 - Which scales count as the same, which failure a refused call gives, what it says, and the defaults.
 
-Most are compared with a slow model that keeps and sorts everything, on short streams with many ties and on wide ones with hundreds of keys and amounts of every size. test/large.stet runs streams of two million scores through each tracker, checks the answers, and prints the times. test/long_history.stet dates two million increments in order, backwards, shuffled and merged, asks after each of a million that follow a merge, and allows 10 seconds for each. test/closed_keys.stet closes a million keys, merges them and plans for the highest level, with the same limit. test/far_goals.stet asks for the goals of sketches that keep a million counters or two million keys. test/release_with_dates.sh releases programs that import the package and merge trackers keyed by date.
+Most are compared with a slow model that keeps and sorts everything, on short streams with many ties and on wide ones with hundreds of keys and amounts of every size. test/large.stet runs streams of two million scores through each tracker, checks the answers, and prints the times. test/long_history.stet dates two million increments in order, backwards, shuffled and merged, asks after each of a million that follow a merge, and allows 10 seconds for each. test/closed_keys.stet closes a million keys, merges them and plans for the highest level, with the same limit. test/far_goals.stet asks for the goals of sketches that keep a million counters or two million keys. test/release_with_dates.sh releases programs that import the package and merge trackers keyed by date. slow/release_key_types.sh does so for nine types of key, in some two minutes, so run it by hand after you change a keyed tracker.

@@ -5,9 +5,9 @@
 import random { Rng }
 import ./dates { Dates, is_dated_by_add, is_dated_by_merge }
 import ./increments {
-  Increment, few_keys_make_few_totals, has_few_keys, has_true_totals, is_reached_by, is_within,
-  no_history_leaves_no_totals, reached_by_the_latest, forgetting_shows, stays_reached, times_of,
-  totals_follow_an_increment, true_total, true_totals_add_up, true_totals_reach_as_far,
+  Increment, few_keys_make_few_totals, forgetting_shows, has_few_keys, has_true_totals,
+  is_reached_by, is_within, no_history_leaves_no_totals, reached_by_the_latest, stays_reached,
+  times_of, totals_follow_an_increment, true_total, true_totals_add_up, true_totals_reach_as_far,
   truly_reaches,
 }
 import ./ladder { Ladder }
