@@ -1,26 +1,11 @@
 // The exact trackers say what any level takes, and not just the next one.
 
 import eddington { Goal, Scale, Scores, Tallies }
-import ./model { Increment, Rule, day, describe, least_cost, totals_of }
-
-// These lie on both sides of the levels that short streams reach, and of the uneven scale's top.
-type Level = Int where -1 <= it <= 12
-type Small = Int where -2 <= it <= 20
-
-fn scores_of(all: [Int], scale: Scale = Scale.standard()) -> Scores {
-  var scores = Scores.new(scale)
-  for score in all { scores.add(score, day(1)) }
-  scores
-}
-
-fn tallies_of(totals: [(Text, Int)], scale: Scale = Scale.standard()) -> Tallies<Text> {
-  var tallies = Tallies<Text>.new(scale)
-  for (key, amount) in totals { tallies.add(key, amount, day(1)) }
-  tallies
-}
+import ./helpers { Level, Small, describe, entries_of, on_day_1, scores_of, tallies_of, undated }
+import ./model { Increment, Rule, day, least_cost, totals_of }
 
 test "finished scores say what any level lacks" {
-  rides = scores_of([3, 0, 6, 1, 5])
+  rides = scores_of(undated([3, 0, 6, 1, 5]))
   expect rides.level() == 3
   expect rides.goal_for(4) == Goal { level: 4, threshold: 4, missing: 2 }
   expect rides.goal_for(5) == Goal { level: 5, threshold: 5, missing: 3 }
@@ -30,7 +15,7 @@ test "finished scores say what any level lacks" {
 }
 
 test "a level past the top of a list has no goal" {
-  rides = scores_of([3, 0, 6, 1, 5], Scale.listed([5, 10, 10, 42]))
+  rides = scores_of(undated([3, 0, 6, 1, 5]), Scale.listed([5, 10, 10, 42]))
   expect rides.goal_for(4) == Goal { level: 4, threshold: 42, missing: 4 }
   expect rides.goal_for(5) is none
 }
@@ -40,15 +25,15 @@ test "an endless scale's last goal has the last threshold that fits an Int" {
     (Scale.squares(), 3_037_000_499, 9_223_372_030_926_249_001),
     (Scale.linear(2, 2), Int.max_value() / 2, Int.max_value() - 1),
   )
-  scores = scores_of([Int.max_value()], scale)
-  tallies = tallies_of([("a", Int.max_value())], scale)
+  scores = scores_of(undated([Int.max_value()]), scale)
+  tallies = tallies_of(on_day_1([("a", Int.max_value())]), scale)
   expect scores.goal_for(level) == Goal { level, threshold, missing: level - 1 }
   expect tallies.goal_for(level) == Goal { level, threshold, missing: level - 1 }
   expect scores.goal_for(level + 1) is none and tallies.goal_for(level + 1) is none
 }
 
 test "a merge keeps the scores that count toward a far level" {
-  var ours = scores_of([1, 1, 100]), theirs = scores_of([2, 2, 2, 50])
+  var ours = scores_of(undated([1, 1, 100])), theirs = scores_of(undated([2, 2, 2, 50]))
   if each(false, true) { swap(edit ours, edit theirs) }
   ours.merge(theirs)
   expect ours.level() == 2
@@ -64,9 +49,9 @@ test "any goal of finished scores agrees with a full sort" (
   level: Level,
 ) {
   all = (ours + theirs).map(score => Int(score))
-  var scores = scores_of(all[..ours.size], rule.scale())
+  var scores = scores_of(undated(all[..ours.size]), rule.scale())
   expect scores.goal_for(level) == rule.goal_for(all[..ours.size], level)
-  scores.merge(scores_of(all[ours.size..], rule.scale()))
+  scores.merge(scores_of(undated(all[ours.size..]), rule.scale()))
   expect scores.goal_for(level) == rule.goal_for(all, level)
   expect scores.goal_for(scores.level() + 1) == scores.next()
 }
@@ -76,17 +61,13 @@ test "any goal of a tally agrees with a full sort" (
   stream: List<Increment>,
   level: Level,
 ) {
-  var tallies = Tallies<Int>.new(rule.scale())
-  for increment in stream {
-    tallies.add(increment.key, increment.amount, day(increment.day))
-  }
-
+  tallies = tallies_of(entries_of(stream), rule.scale())
   expect tallies.goal_for(level) == rule.goal_for(totals_of(stream).values(), level)
   expect tallies.goal_for(tallies.level() + 1) == tallies.next()
 }
 
 fn five_keys() -> Tallies<Text> {
-  tallies_of([("a", 9), ("c", 4), ("b", 4), ("d", 1), ("e", 0)])
+  tallies_of(on_day_1([("a", 9), ("c", 4), ("b", 4), ("d", 1), ("e", 0)]))
 }
 
 test "a far plan tops up the oldest of a tie first, and a key at 0 before a new one" {
@@ -112,7 +93,7 @@ test "a plan for a huge level comes at once" {
 }
 
 test "a level with no goal has no plan" {
-  tallies = tallies_of([("a", 9)], Scale.listed([1, 2]))
+  tallies = tallies_of(on_day_1([("a", 9)]), Scale.listed([1, 2]))
   expect tallies.cheapest_plan_for(each(Int.min_value(), -1, 0, 3, Int.max_value())) is none
 }
 
@@ -121,11 +102,7 @@ test "a plan reaches the level that was named, and nothing cheaper does" (
   stream: List<Increment>,
   level: Level,
 ) {
-  var tallies = Tallies<Int>.new(rule.scale())
-  for increment in stream {
-    tallies.add(increment.key, increment.amount, day(increment.day))
-  }
-
+  var tallies = tallies_of(entries_of(stream), rule.scale())
   totals = totals_of(stream).values()
   expect tallies.cheapest_plan_for(tallies.level() + 1) == tallies.cheapest_plan()
   expect tallies.cheapest_plan_for(level)?.goal == rule.goal_for(totals, level)

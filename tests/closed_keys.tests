@@ -1,18 +1,16 @@
 // A closed key takes no increment that's later than its closing, and no plan tops it up.
 
 import eddington { DifferentScales, Goal, NegativeIncrement, Overflow, Scale, Tallies, TooLate }
-import sim
-import ./model { day, describe }
-
-// Each entry is a key, an amount and a day.
-fn tallies_of(entries: [(Text, Int, Int)], scale: Scale = Scale.standard()) -> Tallies<Text> {
-  var tallies = Tallies<Text>.new(scale)
-  for (key, amount, number) in entries { tallies.add(key, amount, day(number)) }
-  tallies
-}
+import ./helpers { describe, is_dated_without_a_sort, tallies_of }
+import ./model { day }
 
 test "a plan leaves out the days that are over" {
-  var rides = tallies_of([("mon", 3, 1), ("tue", 3, 2), ("wed", 5, 3), ("thu", 1, 4)])
+  var rides = tallies_of<Text>([
+    ("mon", 3, day(1)),
+    ("tue", 3, day(2)),
+    ("wed", 5, day(3)),
+    ("thu", 1, day(4)),
+  ])
   expect rides.level() == 3 and rides.reached_at() == day(3)
   expect describe(rides.cheapest_plan()) == "mon+1, tue+1, thu+3, 0 new, cost 5"
 
@@ -24,13 +22,14 @@ test "a plan leaves out the days that are over" {
 }
 
 test "a closed key doesn't take a tie's last place, however far off its closing is" {
-  var tallies = tallies_of([("a", 1, 1), ("b", 1, 1), ("c", 1, 1), ("d", 1, 1)])
+  var tallies =
+    tallies_of<Text>([("a", 1, day(1)), ("b", 1, day(1)), ("c", 1, day(1)), ("d", 1, day(1))])
   tallies.close("a", day(each(1, 6_000_000)))
   expect describe(tallies.cheapest_plan()) == "b+1, c+1, 0 new, cost 2"
 }
 
 test "a closed key takes a late upload, but nothing from after its closing" {
-  var tallies = tallies_of([("a", 2, 1), ("b", 1, 2)])
+  var tallies = tallies_of<Text>([("a", 2, day(1)), ("b", 1, day(2))])
   tallies.close("b", day(3))
   tallies.add("b", 1, day(3))
   expect tallies.level() == 2 and tallies.reached_at() == day(3)
@@ -47,7 +46,8 @@ test "a closed key takes a late upload, but nothing from after its closing" {
 
 // Two tallies that closed the key a at different times.
 fn two_sides() -> (Tallies<Text>, Tallies<Text>) {
-  var ours = tallies_of([("a", 2, 1)]), theirs = tallies_of([("a", 1, 4), ("b", 3, 6)])
+  var ours = tallies_of<Text>([("a", 2, day(1))])
+  var theirs = tallies_of<Text>([("a", 1, day(4)), ("b", 3, day(6))])
   ours.close("a", day(5))
   theirs.close("a", day(8))
   (ours, theirs)
@@ -75,7 +75,7 @@ test "a merge is refused if one side has an increment after the other's closing"
 }
 
 test "a refused merge's key at fault can be found from either side" {
-  var closed = tallies_of([]), late = tallies_of([("b", 1, 6), ("a", 0, 7)])
+  var closed = Tallies<Text>.new(), late = tallies_of<Text>([("b", 1, day(6)), ("a", 0, day(7))])
   closed.close("a", day(5))
   expect closed.merge(late) fails TooLate {}
   expect late.merge(closed) fails TooLate {}
@@ -88,8 +88,8 @@ test "a refused merge's key at fault can be found from either side" {
 
 test "a merge is too late after different scales, and before an overflow" {
   scale = each(Scale.standard(), Scale.squares())
-  var ours = tallies_of([("full", Int.max_value(), 1)])
-  var theirs = tallies_of([("full", 1, 1), ("late", 0, 7)], scale)
+  var ours = tallies_of<Text>([("full", Int.max_value(), day(1))])
+  var theirs = tallies_of<Text>([("full", 1, day(1)), ("late", 0, day(7))], scale)
   ours.close("late", day(5))
   if each(false, true) { swap(edit ours, edit theirs) }
   if scale == Scale.standard() {
@@ -101,7 +101,8 @@ test "a merge is too late after different scales, and before an overflow" {
 }
 
 test "a call that overflows leaves no closing, and no time that would stop one" {
-  var ours = tallies_of([("full", Int.max_value(), 1)]), theirs = tallies_of([("full", 1, 9)])
+  var ours = tallies_of<Text>([("full", Int.max_value(), day(1))])
+  var theirs = tallies_of<Text>([("full", 1, day(9))])
   theirs.close("other", day(9))
   expect ours.add("full", 1, day(9)) fails Overflow {}
   expect ours.merge(theirs) fails Overflow {}
@@ -110,7 +111,7 @@ test "a call that overflows leaves no closing, and no time that would stop one" 
 }
 
 test "closing a key doesn't make it exist" {
-  var tallies = tallies_of([("a", 0, 1)], Scale.listed([0, 0]))
+  var tallies = tallies_of<Text>([("a", 0, day(1))], Scale.listed([0, 0]))
   tallies.close("z", day(5))
   expect tallies.level() == 1 and not tallies.totals.has("z")
   expect describe(tallies.cheapest_plan_for(2)) == "1 new, cost 0"
@@ -119,7 +120,6 @@ test "closing a key doesn't make it exist" {
   expect tallies.level() == 2 and tallies.reached_at() == day(4)
 }
 
-// A sort would have to copy the history, so an answer that allocates nothing didn't take one.
 test "input in order is dated without a sort, whenever its keys are closed" {
   var tallies = Tallies<Int>.new()
   for n in 0..50 {
@@ -127,7 +127,7 @@ test "input in order is dated without a sort, whenever its keys are closed" {
     tallies.close(n, day(900 - n))
     tallies.close(-1 - n, day(-n))
     expect tallies.add(-1 - n, 1, day(1 - n)) fails TooLate {}
-    expect sim.bytes_allocated(() => { _ = tallies.reached_at() }) == 0
+    expect is_dated_without_a_sort(tallies)
   }
 
   expect tallies.level() == 10 and tallies.reached_at() == day(9)

@@ -2,6 +2,7 @@
 // sketches, which keep no history, have the one that README.md gives.
 
 import eddington { KeyedSketch, Sketch, Tallies }
+import ./helpers { Precision }
 import ./model { Few, Increment, Rule, day, totals_of }
 
 // A sketch's level and date, with every time that it has seen.
@@ -24,9 +25,11 @@ fn Diary.merge(edit self, other: Diary, level: Int) {
 type Which = Int where 0 <= it <= 2
 type Step = add(Which, Few, Few, i8) | merge(Which, Which)
 type Steps = List<Step> where it.size <= 16
-type Coarse = Int where 1 <= it <= 4
 
-test "a sketch is dated by the rule" (rule: Rule, precision: Coarse, steps: Steps) {
+// So few steps only crowd a sketch that has very little room.
+type SmallCapacity = Int where 1 <= it <= 4
+
+test "a sketch is dated by the rule" (rule: Rule, precision: Precision, steps: Steps) {
   var sketches = List.filled(3, Sketch.new(rule.scale(), precision))
   var diaries = List.filled(3, Diary {})
   for step in steps {
@@ -69,7 +72,7 @@ test "tallies have the true date of all that they were given" (rule: Rule, steps
   }
 }
 
-test "a keyed sketch is dated by the rule" (rule: Rule, capacity: Coarse, steps: Steps) {
+test "a keyed sketch is dated by the rule" (rule: Rule, capacity: SmallCapacity, steps: Steps) {
   var sketches = List.filled(3, KeyedSketch<Int>.new(rule.scale(), capacity))
   var diaries = List.filled(3, Diary {})
   for step in steps {

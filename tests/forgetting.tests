@@ -1,16 +1,8 @@
 // A keyed sketch says whether it has ever forgotten a key, and is exact until it has.
 
 import eddington { DifferentScales, KeyedSketch, NegativeIncrement, Overflow, Scale, Tallies }
+import ./helpers { Capacity, keyed_sketch_of, on_day_1 }
 import ./model { Increment, Rule, day }
-
-// The model has eight keys, so most of these have to forget some.
-type Capacity = Int where 1 <= it <= 8
-
-fn sketch_of(capacity: Int, entries: [(Text, Int)]) -> KeyedSketch<Text> {
-  var sketch = KeyedSketch<Text>.new(capacity: capacity)
-  for (key, amount) in entries { sketch.add(key, amount, day(1)) }
-  sketch
-}
 
 test "idle keys hold a sketch low unless it has room for the busy ones too, and it says so" {
   set_time_limit(120s)
@@ -28,38 +20,38 @@ test "idle keys hold a sketch low unless it has room for the busy ones too, and 
 }
 
 test "one key too many makes a sketch forget, and so any that merges it in" {
-  var sketch = sketch_of(4, [("a", 9), ("b", 5), ("c", 2), ("d", 1)])
+  var sketch = keyed_sketch_of(on_day_1([("a", 9), ("b", 5), ("c", 2), ("d", 1)]), capacity: 4)
   expect not sketch.has_forgotten()
   expect sketch.add("e", -1, day(1)) fails NegativeIncrement { amount: -1 }
   expect not sketch.has_forgotten()
   sketch.add("e", 1, day(1))
   expect sketch.has_forgotten()
 
-  var roomy = sketch_of(100, [])
+  var roomy = KeyedSketch<Text>.new(capacity: 100)
   roomy.merge(sketch)
   expect roomy.has_forgotten()
 }
 
 test "a merge only forgets if the keys of both sides don't fit" {
-  var ours = sketch_of(4, [("a", 1), ("b", 1), ("c", 1)])
+  var ours = keyed_sketch_of(on_day_1([("a", 1), ("b", 1), ("c", 1)]), capacity: 4)
   (key, has_forgotten) = each(("c", false), ("e", true))
-  theirs = sketch_of(4, [(key, 1), ("d", 1)])
+  theirs = keyed_sketch_of(on_day_1([(key, 1), ("d", 1)]), capacity: 4)
   ours.merge(theirs)
   expect ours.has_forgotten() == has_forgotten and not theirs.has_forgotten()
 }
 
 test "keys that the level makes room for aren't forgotten" {
-  sketch = sketch_of(1, [("a", 5), ("b", 5)])
+  sketch = keyed_sketch_of(on_day_1([("a", 5), ("b", 5)]), capacity: 1)
   expect sketch.level() == 2 and not sketch.has_forgotten()
 }
 
 test "a key with a total of 0 counts as forgotten" {
-  expect sketch_of(1, [("a", 0), ("b", 0)]).has_forgotten()
+  expect keyed_sketch_of(on_day_1([("a", 0), ("b", 0)]), capacity: 1).has_forgotten()
 }
 
 test "a merge that's refused doesn't pass on that the other side has forgotten" {
-  var ours = sketch_of(4, [("a", Int.max_value())])
-  theirs = sketch_of(1, [("a", 1), ("b", 0), ("c", 0)])
+  var ours = keyed_sketch_of(on_day_1([("a", Int.max_value())]), capacity: 4)
+  theirs = keyed_sketch_of(on_day_1([("a", 1), ("b", 0), ("c", 0)]), capacity: 1)
   var squares = KeyedSketch<Text>.new(Scale.squares())
   expect theirs.has_forgotten()
   expect ours.merge(theirs) fails Overflow {}

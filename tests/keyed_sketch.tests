@@ -1,8 +1,6 @@
 import eddington { DifferentScales, Goal, KeyedSketch, NegativeIncrement, Overflow, Scale }
+import ./helpers { Capacity, entries_of, keyed_sketch_of, on_day_1 }
 import ./model { Increment, Rule, day, totals_of }
-
-// The model has eight keys, so most of these have to forget some.
-type Capacity = Int where 1 <= it <= 8
 
 test "busy keys outlast a crowd of keys that are seen once" {
   var sketch = KeyedSketch<Text>.new(capacity: 50)
@@ -15,8 +13,8 @@ test "busy keys outlast a crowd of keys that are seen once" {
 }
 
 test "a total isn't forgotten while a lower one is kept" {
-  var sketch = KeyedSketch<Text>.new(Scale.linear(100, 100), 2)
-  for (key, amount) in [("a", 100), ("b", 199), ("c", 199)] { sketch.add(key, amount, day(1)) }
+  entries = on_day_1([("a", 100), ("b", 199), ("c", 199)])
+  sketch = keyed_sketch_of(entries, Scale.linear(100, 100), 2)
   expect ["a", "b", "c"].map(key => sketch.total(key)).sorted() == [0, 0, 199]
 }
 
@@ -61,14 +59,12 @@ test "busy keys that come late aren't shut out by old ones that tie with them" {
 }
 
 test "a key that's forgotten starts again, which can cost a level" {
-  var sketch = KeyedSketch<Text>.new(capacity: 2)
-  for (key, amount) in [("a", 9), ("b", 1), ("c", 1), ("b", 1)] { sketch.add(key, amount, day(1)) }
+  sketch = keyed_sketch_of(on_day_1([("a", 9), ("b", 1), ("c", 1), ("b", 1)]), capacity: 2)
   expect sketch.level() == 1
 }
 
 test "the goal goes by the sketch's totals, so a forgotten key has to reach the threshold again" {
-  var sketch = KeyedSketch<Text>.new(capacity: 2)
-  for (key, amount) in [("a", 9), ("b", 1), ("c", 1)] { sketch.add(key, amount, day(1)) }
+  var sketch = keyed_sketch_of(on_day_1([("a", 9), ("b", 1), ("c", 1)]), capacity: 2)
   goal = Goal { level: 2, threshold: 2, missing: 1 }
   expect sketch.next() == goal and sketch.total("b") == 0
 
@@ -123,11 +119,7 @@ test "small increments to any keys meet the goal" (
   step: Capacity,
   stream: List<Increment>,
 ) {
-  var sketch = KeyedSketch<Int>.new(rule.scale(), capacity)
-  for increment in stream {
-    sketch.add(increment.key, increment.amount, day(increment.day))
-  }
-
+  var sketch = keyed_sketch_of(entries_of(stream), rule.scale(), capacity)
   goal = sketch.next() else return
 
   // A key that isn't there has a total of 0 but counts toward nothing. Those from 8 up are new.
@@ -160,11 +152,7 @@ test "merged keyed sketches never overstate, and are exact while every key fits"
 ) {
   var whole = KeyedSketch<Int>.new(rule.scale(), capacity), stream = List<Increment>()
   for at, part in parts {
-    var sketch = KeyedSketch<Int>.new(rule.scale(), capacity)
-    for increment in part {
-      sketch.add(increment.key, increment.amount, day(increment.day))
-    }
-
+    var sketch = keyed_sketch_of(entries_of(part), rule.scale(), capacity)
     if at % 2 == 0 { swap(edit whole, edit sketch) }
     whole.merge(sketch)
     stream.extend(part)
@@ -182,17 +170,8 @@ test "a merge into a sketch with room is exact, however small the other's capaci
   stream: List<Increment>,
 ) {
   theirs = stream.filter(increment => increment.key < capacity)
-  var roomy = KeyedSketch<Int>.new(rule.scale(), 8)
-  var other = KeyedSketch<Int>.new(rule.scale(), capacity)
-  for increment in ours {
-    roomy.add(increment.key, increment.amount, day(increment.day))
-  }
-
-  for increment in theirs {
-    other.add(increment.key, increment.amount, day(increment.day))
-  }
-
-  roomy.merge(other)
+  var roomy = keyed_sketch_of(entries_of(ours), rule.scale(), 8)
+  roomy.merge(keyed_sketch_of(entries_of(theirs), rule.scale(), capacity))
 
   totals = totals_of(ours + theirs)
   expect totals.all((key, total) => roomy.total(key) == total)

@@ -1,19 +1,11 @@
 // A keyed sketch says what any level takes, by the totals that it has kept.
 
-import eddington { Goal, KeyedSketch, Scale, Tallies }
+import eddington { Goal, KeyedSketch }
+import ./helpers { Capacity, Level, entries_of, keyed_sketch_of, on_day_1, tallies_of }
 import ./model { Increment, Rule, day, totals_of }
 
-// The model has eight keys, so most of these have to forget some.
-type Capacity = Int where 1 <= it <= 8
-type Level = Int where -1 <= it <= 12
-
 fn five_increments() -> KeyedSketch<Text> {
-  var sketch = KeyedSketch<Text>.new()
-  for (key, amount) in [("a", 9), ("c", 4), ("b", 4), ("d", 1), ("b", 2)] {
-    sketch.add(key, amount, day(1))
-  }
-
-  sketch
+  keyed_sketch_of(on_day_1([("a", 9), ("c", 4), ("b", 4), ("d", 1), ("b", 2)]))
 }
 
 test "a keyed sketch says what any level lacks" {
@@ -31,25 +23,13 @@ test "a keyed sketch's goal for a huge level comes at once" {
 }
 
 test "a key that was forgotten has to reach a far threshold again" {
-  var sketch = KeyedSketch<Text>.new(Scale.standard(), 4), exact = Tallies<Text>.new()
-  for (key, amount) in [("a", 9), ("b", 5), ("c", 2), ("d", 1), ("e", 1), ("c", 2)] {
-    sketch.add(key, amount, day(1))
-    exact.add(key, amount, day(1))
-  }
-
+  entries = on_day_1([("a", 9), ("b", 5), ("c", 2), ("d", 1), ("e", 1), ("c", 2)])
+  sketch = keyed_sketch_of(entries, capacity: 4)
+  exact = tallies_of(entries)
   expect sketch.level() == 2 and sketch.total("c") == 2
   expect sketch.goal_for(4) == Goal { level: 4, threshold: 4, missing: 2 }
   expect exact.goal_for(4) == Goal { level: 4, threshold: 4, missing: 1 }
   expect sketch.goal_for(9) == Goal { level: 9, threshold: 9, missing: 8 }
-}
-
-fn sketch_of(rule: Rule, capacity: Capacity, stream: [Increment]) -> KeyedSketch<Int> {
-  var sketch = KeyedSketch<Int>.new(rule.scale(), capacity)
-  for increment in stream {
-    sketch.add(increment.key, increment.amount, day(increment.day))
-  }
-
-  sketch
 }
 
 fn expect_goal(sketch: KeyedSketch<Int>, rule: Rule, stream: [Increment], level: Int) {
@@ -78,9 +58,9 @@ test "any goal of a keyed sketch goes by its totals, and is never nearer than th
   theirs: List<Increment>,
   level: Level,
 ) {
-  var sketch = sketch_of(rule, capacity, ours)
+  var sketch = keyed_sketch_of(entries_of(ours), rule.scale(), capacity)
   expect_goal(sketch, rule, ours, level)
-  sketch.merge(sketch_of(rule, capacity, theirs))
+  sketch.merge(keyed_sketch_of(entries_of(theirs), rule.scale(), capacity))
   expect_goal(sketch, rule, ours + theirs, level)
 }
 
@@ -90,7 +70,7 @@ test "a keyed sketch shows a far level once its goal is met, whatever it forgets
   stream: List<Increment>,
   level: Level,
 ) {
-  var sketch = sketch_of(rule, capacity, stream)
+  var sketch = keyed_sketch_of(entries_of(stream), rule.scale(), capacity)
   goal = sketch.goal_for(level) else return
   for done in 0..goal.missing {
     expect sketch.goal_for(level) == Goal { ..goal, missing: goal.missing - done }

@@ -1,7 +1,7 @@
 // A slow, plain version of the spec, which keeps every score and sorts them all. It calls nothing
 // of the package's, apart from building the scale that goes with each Rule.
 
-import eddington { Goal, Plan, Scale }
+import eddington { Goal, Scale }
 
 pub type Rule = standard | from_three_by_two | squares | uneven
 
@@ -106,11 +106,4 @@ pub fn least_cost(totals: [Int], goal: Goal) -> Int {
   }
 
   least
-}
-
-// Writes a plan as in "mon+1, tue+2, 0 new, cost 3".
-pub fn describe(answer: Plan<Text>?) -> Text {
-  plan = answer else return "no plan"
-  top_ups = plan.top_ups.map(top_up => "{top_up.key}+{top_up.amount}, ").join("")
-  "{top_ups}{plan.new_keys} new, cost {plan.cost}"
 }

@@ -3,7 +3,7 @@
 
 import eddington { Overflow, Tallies }
 import random
-import sim
+import ./helpers { entries_of, is_dated_without_a_sort, tallies_of }
 import ./model { Few, Increment, Rule, day, totals_of }
 
 // The model of a tally: its increments, and whether its date may take a sort.
@@ -37,11 +37,7 @@ test "a date is always true, and only takes a sort when it may" (rule: Rule, see
     if rng.below(6) == 0 {
       // The other side may have no increments, and it may have a closing.
       more = List.filled_by(rng.below(3), _ => draw_increment(edit rng, today))
-      var other = Tallies<Int>.new(rule.scale())
-      for increment in more {
-        other.add(increment.key, increment.amount, day(increment.day))
-      }
-
+      var other = tallies_of(entries_of(more), rule.scale())
       if rng.below(2) == 0 { other.close(rng.below(8), day(900)) }
       tallies.merge(other)
       history.merge(more)
@@ -57,8 +53,6 @@ test "a date is always true, and only takes a sort when it may" (rule: Rule, see
     }
 
     expect tallies.reached_at() == rule.totals_reached_at(history.increments, history.level(rule))
-
-    // A sort would have to copy the history, so an answer that allocates nothing didn't take one.
-    expect history.may_sort or sim.bytes_allocated(() => { _ = tallies.reached_at() }) == 0
+    expect history.may_sort or is_dated_without_a_sort(tallies)
   }
 }

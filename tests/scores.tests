@@ -1,8 +1,6 @@
 import eddington { DifferentScales, Goal, Scale, Scores }
+import ./helpers { Small, scores_of }
 import ./model { Dated, Rule, day }
-
-// Small scores often tie, with each other and with a threshold.
-type Small = Int where -2 <= it <= 20
 
 test "three rides of at least three miles make level 3" {
   var rides = Scores.new()
@@ -55,24 +53,20 @@ test "any scores agree with a full sort" (rule: Rule, stream: List<Dated>) {
   follow_model(rule, stream)
 }
 
-fn scores_of(rule: Rule, stream: [Dated]) -> Scores {
-  var scores = Scores.new(rule.scale())
-  for dated in stream { scores.add(dated.score, day(dated.day)) }
-  scores
-}
-
 test "two trackers at level 2 can merge into level 4" {
-  var spring = scores_of(:standard, [Dated { score: 9, day: 1 }, Dated { score: 4, day: 2 }])
-  spring.merge(scores_of(:standard, [Dated { score: 5, day: 7 }, Dated { score: 6, day: 3 }]))
+  var spring = scores_of([Dated { score: 9, day: 1 }, Dated { score: 4, day: 2 }])
+  spring.merge(scores_of([Dated { score: 5, day: 7 }, Dated { score: 6, day: 3 }]))
   expect spring.level() == 4 and spring.reached_at() == day(7)
 }
 
 test "a merge needs equal scales, and they needn't be copies of one" {
-  var scores = scores_of(:uneven, [Dated { score: 9, day: 1 }])
-  expect scores.merge(scores_of(:squares, [Dated { score: 9, day: 1 }])) fails DifferentScales {}
+  var scores = scores_of([Dated { score: 9, day: 1 }], Rule.uneven.scale())
+  expect scores.merge(
+    scores_of([Dated { score: 9, day: 1 }], Rule.squares.scale())
+  ) fails DifferentScales {}
   expect scores.merge(Scores.new(Scale.listed([-1, 0]))) fails DifferentScales {}
   expect scores.level() == 1
-  scores.merge(scores_of(:uneven, [Dated { score: 9, day: 1 }]))
+  scores.merge(scores_of([Dated { score: 9, day: 1 }], Rule.uneven.scale()))
   expect scores.level() == 2
 }
 
@@ -83,7 +77,7 @@ test "merged trackers agree with a sort of all their scores" (
   var whole = Scores.new(rule.scale()), stream = List<Dated>()
   for at, part in parts {
     dated = part.map(((score, number)) => Dated { score, day: number })
-    var scores = scores_of(rule, dated)
+    var scores = scores_of(dated, rule.scale())
 
     // Merging both ways also merges trackers that came from merges.
     if at % 2 == 0 { swap(edit whole, edit scores) }

@@ -1,17 +1,8 @@
 import eddington { DifferentPrecisions, DifferentScales, Overflow, Scale, Sketch }
+import ./helpers { Precision, SketchScore, sketch_of }
 import ./model { Dated, Rule, day }
 
-// These are coarse enough that a short stream loses something to rounding.
-type Precision = Int where 1 <= it <= 4
-type Small = Int where -2 <= it <= 40
-
-fn sketch_of(rule: Rule, precision: Precision, stream: [Dated]) -> Sketch {
-  var sketch = Sketch.new(rule.scale(), precision)
-  for dated in stream { sketch.add(dated.score, day(dated.day)) }
-  sketch
-}
-
-fn with_days(stream: [(Small, u8)]) -> List<Dated> {
+fn with_days(stream: [(SketchScore, u8)]) -> List<Dated> {
   stream.map(((score, number)) => Dated { score, day: number })
 }
 
@@ -36,24 +27,24 @@ test "rounding can cost a few levels" {
 test "a sketch stays close below the exact level" (
   rule: Rule,
   precision: Precision,
-  small: List<(Small, u8)>,
+  small: List<(SketchScore, u8)>,
 ) {
   stream = with_days(small)
   for size in 0..=stream.size {
-    expect_bounds(sketch_of(rule, precision, stream[..size]), rule, stream[..size])
+    expect_bounds(sketch_of(stream[..size], rule.scale(), precision), rule, stream[..size])
   }
 }
 
 test "any scores keep a sketch in bounds" (rule: Rule, precision: Precision, stream: List<Dated>) {
-  expect_bounds(sketch_of(rule, precision, stream), rule, stream)
+  expect_bounds(sketch_of(stream, rule.scale(), precision), rule, stream)
 }
 
 test "meeting a sketch's goal raises its level" (
   rule: Rule,
   precision: Precision,
-  small: List<(Small, u8)>,
+  small: List<(SketchScore, u8)>,
 ) {
-  var sketch = sketch_of(rule, precision, with_days(small))
+  var sketch = sketch_of(with_days(small), rule.scale(), precision)
   goal = sketch.next() else {
     expect rule.threshold(sketch.level() + 1) is none
     return
@@ -70,11 +61,11 @@ test "meeting a sketch's goal raises its level" (
 test "merged sketches stay in the same bounds" (
   rule: Rule,
   precision: Precision,
-  parts: List<List<(Small, u8)>>,
+  parts: List<List<(SketchScore, u8)>>,
 ) {
   var whole = Sketch.new(rule.scale(), precision), stream = List<Dated>()
   for at, part in parts {
-    var sketch = sketch_of(rule, precision, with_days(part))
+    var sketch = sketch_of(with_days(part), rule.scale(), precision)
     if at % 2 == 0 { swap(edit whole, edit sketch) }
     whole.merge(sketch)
     stream.extend(with_days(part))

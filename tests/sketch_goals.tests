@@ -1,23 +1,13 @@
 // A sketch of finished scores says what it needs to show any level.
 
 import eddington { Goal, Scale, Sketch }
+import ./helpers { Precision, SketchLevel, SketchScore, sketch_of, undated }
 import ./model { Rule, day }
-
-// These are coarse enough that most levels lie between two round ranks.
-type Precision = Int where 1 <= it <= 4
-type Level = Int where -1 <= it <= 15
-type Small = Int where -2 <= it <= 40
 
 const six_scores: List<Int> = [12, 7, 7, 3, 1, 30]
 
-fn sketch_of(scores: [Int], scale: Scale = Scale.standard(), precision: Int = 100) -> Sketch {
-  var sketch = Sketch.new(scale, precision)
-  for score in scores { sketch.add(score, day(1)) }
-  sketch
-}
-
 test "a sketch says what any level lacks" {
-  sketch = sketch_of(six_scores)
+  sketch = sketch_of(undated(six_scores))
   expect sketch.level() == 4 and sketch.goal_for(5) == sketch.next()
   for (level, missing) in [(5, 1), (7, 3), (12, 10), (31, 31), (4, 0), (1, 0)] {
     expect sketch.goal_for(level) == Goal { level, threshold: level, missing }
@@ -27,7 +17,7 @@ test "a sketch says what any level lacks" {
 }
 
 test "a sketch's goals end at the top of a list" {
-  sketch = sketch_of(six_scores, Scale.listed([5, 10, 10, 42]))
+  sketch = sketch_of(undated(six_scores), Scale.listed([5, 10, 10, 42]))
   expect sketch.level() == 2
   expect sketch.goal_for(3) == Goal { level: 3, threshold: 10, missing: 1 }
   expect sketch.goal_for(4) == Goal { level: 4, threshold: 42, missing: 4 }
@@ -35,7 +25,7 @@ test "a sketch's goals end at the top of a list" {
 }
 
 test "a sketch's goals end at the last square that fits an Int" {
-  sketch = sketch_of(six_scores, Scale.squares())
+  sketch = sketch_of(undated(six_scores), Scale.squares())
   expect sketch.level() == 2
   expect sketch.goal_for(5) == Goal { level: 5, threshold: 25, missing: 4 }
   expect sketch.goal_for(3_037_000_499)?.threshold == 9_223_372_030_926_249_001
@@ -43,7 +33,7 @@ test "a sketch's goals end at the last square that fits an Int" {
 }
 
 test "merged sketches count the far scores of both" {
-  var ours = sketch_of([4, 90, 150]), theirs = sketch_of([2, 2, 60, 150])
+  var ours = sketch_of(undated([4, 90, 150])), theirs = sketch_of(undated([2, 2, 60, 150]))
   if each(false, true) { swap(edit ours, edit theirs) }
   ours.merge(theirs)
   expect ours.level() == 4
@@ -55,7 +45,7 @@ test "merged sketches count the far scores of both" {
 fn up_to(last: Int) -> List<Int> { List.filled_by(last, at => at + 1) }
 
 test "a sketch of rising scores says how many more for 1,000" {
-  sketch = sketch_of(up_to(1200))
+  sketch = sketch_of(undated(up_to(1200)))
   expect sketch.goal_for(1000) == Goal { level: 1000, threshold: 1000, missing: 799 }
   expect sketch.goal_for(100) == Goal { level: 100, threshold: 100, missing: 0 }
 }
@@ -72,15 +62,15 @@ fn scores_until(sketch: Sketch, score: Int, level: Int) -> Int {
 }
 
 test "a far goal asks for scores that won't be rounded below its level" {
-  expect sketch_of(List.filled(1001, 1001)).level() == 1000
+  expect sketch_of(undated(List.filled(1001, 1001))).level() == 1000
 
-  sketch = sketch_of(up_to(1200))
+  sketch = sketch_of(undated(up_to(1200)))
   expect sketch.goal_for(1001) == Goal { level: 1001, threshold: 1008, missing: 808 }
   expect scores_until(sketch, 1008, 1001) == 808
 }
 
 test "past the last round rank, a goal asks for scores that meet the top level's threshold" {
-  sketch = sketch_of([1003, 1000, 999], Scale.listed(up_to(1003)))
+  sketch = sketch_of(undated([1003, 1000, 999]), Scale.listed(up_to(1003)))
   expect sketch.goal_for(1002) == Goal { level: 1002, threshold: 1003, missing: 1001 }
   expect scores_until(sketch, each(1003, Int.max_value()), 1002) == 1001
 }
@@ -99,9 +89,9 @@ test "scores at the top of a long list count toward it, also after a merge" {
   empty = Sketch.new(scale)
   expect empty.goal_for(9984) == Goal { level: 9984, threshold: 9984, missing: 9984 }
   expect empty.goal_for(9990) == Goal { level: 9990, threshold: 10_000, missing: 9990 }
-  expect sketch_of(List.filled(10_000, 20_000), scale).level() == 10_000
+  expect sketch_of(undated(List.filled(10_000, 20_000)), scale).level() == 10_000
 
-  var half = sketch_of(List.filled(5000, 20_000), scale)
+  var half = sketch_of(undated(List.filled(5000, 20_000)), scale)
   half.merge(half)
   expect half.level() == 10_000
 }
@@ -116,13 +106,13 @@ test "a score at the top of a straight line counts toward it" {
   most = Int.max_value()
   (scale, level, threshold) =
     each((Scale.standard(), most, most), (Scale.linear(2, 2), most / 2, most - 1))
-  sketch = sketch_of([most], scale, each(1, 100))
+  sketch = sketch_of(undated([most]), scale, each(1, 100))
   expect sketch.goal_for(level) == Goal { level, threshold, missing: level - 1 }
 }
 
 test "a sketch that's fine enough has an exact goal for the highest level" {
   most = Int.max_value()
-  sketch = sketch_of([most], precision: most)
+  sketch = sketch_of(undated([most]), precision: most)
   expect sketch.goal_for(most) == Goal { level: most, threshold: most, missing: most - 1 }
 }
 
@@ -138,22 +128,22 @@ fn expect_goal(sketch: Sketch, level: Int, exact: Goal?) {
 
   // A threshold is only raised as far as it has to be.
   if goal.threshold > least.threshold {
-    expect sketch_of(List.filled(level, goal.threshold - 1), sketch.scale, sketch.precision).level()
-      < level
+    lower = undated(List.filled(level, goal.threshold - 1))
+    expect sketch_of(lower, sketch.scale, sketch.precision).level() < level
   }
 }
 
 test "any goal of a sketch is just enough to show its level, and never nearer than the real one" (
   rule: Rule,
   precision: Precision,
-  ours: List<Small>,
-  theirs: List<Small>,
-  level: Level,
+  ours: List<SketchScore>,
+  theirs: List<SketchScore>,
+  level: SketchLevel,
 ) {
   all = (ours + theirs).map(score => Int(score))
-  var sketch = sketch_of(all[..ours.size], rule.scale(), precision)
+  var sketch = sketch_of(undated(all[..ours.size]), rule.scale(), precision)
   expect_goal(sketch, level, rule.goal_for(all[..ours.size], level))
-  sketch.merge(sketch_of(all[ours.size..], rule.scale(), precision))
+  sketch.merge(sketch_of(undated(all[ours.size..]), rule.scale(), precision))
   expect_goal(sketch, level, rule.goal_for(all, level))
 }
 
@@ -175,14 +165,14 @@ test "a sketch's goals are just enough near the top of any list" {
 }
 
 test "the top level's goal is the exact one, however the scores were split and merged" (
-  top: Level,
+  top: SketchLevel,
   precision: Precision,
-  parts: List<List<Small>>,
+  parts: List<List<SketchScore>>,
 ) {
   scale = Scale.listed(up_to(max(top, 0)))
   var whole = Sketch.new(scale, precision), at_top = 0
   for at, part in parts {
-    var sketch = sketch_of(part.map(score => Int(score)), scale, precision)
+    var sketch = sketch_of(undated(part.map(score => Int(score))), scale, precision)
     if at % 2 == 0 { swap(edit whole, edit sketch) }
     whole.merge(sketch)
     at_top += part.count(score => score >= top)

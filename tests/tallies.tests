@@ -1,12 +1,9 @@
 import eddington { DifferentScales, Goal, NegativeIncrement, Overflow, Scale, Tallies }
+import ./helpers { entries_of, on_day_1, tallies_of }
 import ./model { Increment, Rule, day, least_cost, totals_of }
 
 test "citations raise a scholar's level" {
-  var papers = Tallies<Text>.new()
-  for (title, count) in [("moths", 1), ("owls", 5), ("bats", 0)] {
-    papers.add(title, count, day(1))
-  }
-
+  var papers = tallies_of(on_day_1([("moths", 1), ("owls", 5), ("bats", 0)]))
   expect papers.level() == 1 and papers.next() == Goal { level: 2, threshold: 2, missing: 1 }
   papers.add("moths", 1, day(4))
   expect papers.level() == 2 and papers.totals.get("moths") == 2
@@ -44,17 +41,8 @@ test "tallies agree with a full sort" (rule: Rule, stream: List<Increment>) {
   }
 }
 
-fn tallies_of(rule: Rule, stream: [Increment]) -> Tallies<Int> {
-  var tallies = Tallies<Int>.new(rule.scale())
-  for increment in stream {
-    tallies.add(increment.key, increment.amount, day(increment.day))
-  }
-
-  tallies
-}
-
 test "the date is exact when increments come in order" (rule: Rule, stream: List<Increment>) {
-  tallies = tallies_of(rule, stream.sorted_by(increment => increment.day))
+  tallies = tallies_of(entries_of(stream.sorted_by(increment => increment.day)), rule.scale())
   expect tallies.reached_at() == rule.totals_reached_at(stream, tallies.level())
 }
 
@@ -71,13 +59,13 @@ test "a merge adds up the totals of a key that both sides have" {
 }
 
 test "a level that one side had keeps its date, or the earlier one if both had it" {
-  early = tallies_of(:standard, [Increment { key: 0, amount: 1, day: 2 }])
+  early = tallies_of(entries_of([Increment { key: 0, amount: 1, day: 2 }]))
   other = each(
     Increment { key: 1, amount: 0, day: 1 },
     Increment { key: 1, amount: 0, day: 9 },
     Increment { key: 1, amount: 1, day: 9 },
   )
-  var left = copy early, right = tallies_of(:standard, [other])
+  var left = copy early, right = tallies_of(entries_of([other]))
   left.merge(right)
   right.merge(early)
   expect left.reached_at() == day(2) and right.reached_at() == day(2)
@@ -98,7 +86,7 @@ test "merged tallies agree with a sort of all their totals" (
 ) {
   var whole = Tallies<Int>.new(rule.scale()), stream = List<Increment>()
   for at, part in parts {
-    var tallies = tallies_of(rule, part)
+    var tallies = tallies_of(entries_of(part), rule.scale())
     if at % 2 == 0 { swap(edit whole, edit tallies) }
     whole.merge(tallies)
     stream.extend(part)
@@ -107,11 +95,7 @@ test "merged tallies agree with a sort of all their totals" (
 }
 
 test "the cheapest plan tops up the nearest keys, and the oldest of those that tie" {
-  var papers = Tallies<Text>.new()
-  for (title, count) in [("ants", 0), ("bats", 1), ("cats", 9), ("dogs", 2), ("eels", 1)] {
-    papers.add(title, count, day(1))
-  }
-
+  papers = tallies_of(on_day_1([("ants", 0), ("bats", 1), ("cats", 9), ("dogs", 2), ("eels", 1)]))
   plan = papers.cheapest_plan() else panic("the scale has no top")
   expect plan.goal == Goal { level: 3, threshold: 3, missing: 2 }
   expect plan.top_ups.map(top_up => "{top_up.key}+{top_up.amount}") == ["dogs+1", "bats+2"]
@@ -129,7 +113,7 @@ test "a plan reaches the next level, and nothing cheaper does" (
   rule: Rule,
   stream: List<Increment>,
 ) {
-  var tallies = tallies_of(rule, stream)
+  var tallies = tallies_of(entries_of(stream), rule.scale())
   totals = totals_of(stream).values()
   plan = tallies.cheapest_plan() else {
     expect rule.goal(totals) is none

@@ -1,24 +1,15 @@
 // An exact tally is dated by the first moment by which its increments reach its level.
 
 import eddington { DifferentScales, KeyedSketch, Overflow, Scale, Tallies }
-import sim
 import time
+import ./helpers { Entry, is_dated_without_a_sort, keyed_sketch_of, tallies_of }
 import ./model { day }
-
-// A key, an amount and a time.
-type Entry = (Text, Int, Moment)
-
-fn tallies_of(entries: [Entry], scale: Scale = Scale.standard()) -> Tallies<Text> {
-  var tallies = Tallies<Text>.new(scale)
-  for (key, amount, at) in entries { tallies.add(key, amount, at) }
-  tallies
-}
 
 fn year(number: Int) -> Moment {
   time.parse("{number}-01-01T00:00:00Z") else panic("there's no year {number}")
 }
 
-fn citation_report() -> List<Entry> {
+fn citation_report() -> List<Entry<Text>> {
   [
     ("Moths", 2, year(2010)),
     ("Moths", 1, year(2011)),
@@ -36,22 +27,23 @@ test "a citation report has the same date in any order" {
 }
 
 test "a keyed sketch dates the same report late" {
-  var sketch = KeyedSketch<Text>.new()
-  for (key, amount, at) in citation_report() { sketch.add(key, amount, at) }
+  sketch = keyed_sketch_of(citation_report())
   expect sketch.level() == 2 and sketch.reached_at() == year(2026)
 }
 
 test "a late increment that counts toward nothing doesn't date a merge" {
-  var ours = tallies_of([("a", 5, day(1))])
-  var theirs = tallies_of([("b", 5, day(2)), ("c", 0, day(900))])
+  var ours = tallies_of<Text>([("a", 5, day(1))])
+  var theirs = tallies_of<Text>([("b", 5, day(2)), ("c", 0, day(900))])
   if each(false, true) { swap(edit ours, edit theirs) }
   ours.merge(theirs)
   expect ours.level() == 2 and ours.reached_at() == day(2)
 }
 
 test "a merge can move the date before that of either side" {
-  var ours = tallies_of([("a", 1, day(1)), ("b", 1, day(2)), ("a", 1, day(50)), ("b", 1, day(60))])
-  theirs = tallies_of([("a", 1, day(3)), ("b", 1, day(4)), ("a", 1, day(70)), ("b", 1, day(80))])
+  var ours =
+    tallies_of<Text>([("a", 1, day(1)), ("b", 1, day(2)), ("a", 1, day(50)), ("b", 1, day(60))])
+  theirs =
+    tallies_of<Text>([("a", 1, day(3)), ("b", 1, day(4)), ("a", 1, day(70)), ("b", 1, day(80))])
   expect ours.level() == 2 and ours.reached_at() == day(60)
   expect theirs.level() == 2 and theirs.reached_at() == day(80)
   ours.merge(theirs)
@@ -59,7 +51,7 @@ test "a merge can move the date before that of either side" {
 }
 
 test "older increments move the date earlier" {
-  var tallies = tallies_of([("a", 1, day(10)), ("a", 1, day(20)), ("b", 2, day(15))])
+  var tallies = tallies_of<Text>([("a", 1, day(10)), ("a", 1, day(20)), ("b", 2, day(15))])
   expect tallies.level() == 2 and tallies.reached_at() == day(20)
   tallies.add("a", 1, day(5))
   expect tallies.level() == 2 and tallies.reached_at() == day(15)
@@ -68,16 +60,18 @@ test "older increments move the date earlier" {
 }
 
 test "neither a mistyped year nor a refused call changes a date" {
-  var tallies = tallies_of([("a", 1, day(90_000)), ("b", 2, day(10)), ("c", 2, day(11))])
+  var tallies = tallies_of<Text>([("a", 1, day(90_000)), ("b", 2, day(10)), ("c", 2, day(11))])
   expect tallies.level() == 2 and tallies.reached_at() == day(11)
   expect tallies.add("c", Int.max_value(), day(1)) fails Overflow {}
   expect tallies.level() == 2 and tallies.reached_at() == day(11)
 
-  expect tallies.merge(tallies_of([
+  expect tallies.merge(tallies_of<Text>([
     ("d", 9, day(1)),
     ("c", Int.max_value(), day(1)),
   ])) fails Overflow {}
-  expect tallies.merge(tallies_of([("d", 9, day(1))], Scale.squares())) fails DifferentScales {}
+  expect tallies.merge(
+    tallies_of<Text>([("d", 9, day(1))], Scale.squares())
+  ) fails DifferentScales {}
   expect tallies.level() == 2 and tallies.reached_at() == day(11)
 
   for key in ["b", "c", "d"] { tallies.add(key, 3, day(12)) }
@@ -85,11 +79,11 @@ test "neither a mistyped year nor a refused call changes a date" {
 }
 
 test "a key exists from its earliest increment, even one of 0" {
-  tallies = tallies_of([("a", 3, day(9)), ("b", 0, day(7)), ("a", 0, day(4))], Scale.listed([0, 0]))
+  tallies =
+    tallies_of<Text>([("a", 3, day(9)), ("b", 0, day(7)), ("a", 0, day(4))], Scale.listed([0, 0]))
   expect tallies.level() == 2 and tallies.reached_at() == day(7)
 }
 
-// A sort would have to copy the history, so an answer that allocates nothing didn't take one.
 test "input in order is dated without a sort, even with ties and refused calls" {
   refused_at = day(each(-1, 900))
   var tallies = Tallies<Text>.new()
@@ -97,22 +91,22 @@ test "input in order is dated without a sort, even with ties and refused calls" 
     tallies.add("key {n % 10}", 1, day(n / 3))
     expect tallies.add("key 0", Int.max_value(), refused_at) fails Overflow {}
     expect tallies.merge(Tallies<Text>.new(Scale.squares())) fails DifferentScales {}
-    expect sim.bytes_allocated(() => { _ = tallies.reached_at() }) == 0
+    expect is_dated_without_a_sort(tallies)
   }
 
   expect tallies.level() == 10 and tallies.reached_at() == day(33)
 }
 
 test "merging in an empty tally doesn't make a date take a sort" {
-  var tallies = tallies_of([("a", 1, day(1))])
+  var tallies = tallies_of<Text>([("a", 1, day(1))])
   tallies.merge(Tallies<Text>.new())
-  expect sim.bytes_allocated(() => { _ = tallies.reached_at() }) == 0
+  expect is_dated_without_a_sort(tallies)
   expect tallies.reached_at() == day(1)
 }
 
 test "a level that's raised after a merge is dated by the latest increment only if it was needed" {
-  var tallies = tallies_of([("a", 2, day(5))])
-  tallies.merge(tallies_of([("b", 1, day(9))]))
+  var tallies = tallies_of<Text>([("a", 2, day(5))])
+  tallies.merge(tallies_of<Text>([("b", 1, day(9))]))
   tallies.add("b", 1, day(7))
   expect tallies.level() == 2 and tallies.reached_at() == day(9)
 
@@ -121,13 +115,13 @@ test "a level that's raised after a merge is dated by the latest increment only 
   }
 
   expect tallies.level() == 3 and tallies.reached_at() == day(11)
-  expect sim.bytes_allocated(() => { _ = tallies.reached_at() }) == 0
+  expect is_dated_without_a_sort(tallies)
 
   tallies.add("c", 3, day(2))
   expect tallies.level() == 3 and tallies.reached_at() == day(10)
 }
 
 test "times that are a microsecond apart are told apart" {
-  tallies = tallies_of([3, 1, 2].map(n => ("key {n}", 2, day(9) + 1us * n)))
+  tallies = tallies_of<Text>([3, 1, 2].map(n => ("key {n}", 2, day(9) + 1us * n)))
   expect tallies.level() == 2 and tallies.reached_at() == day(9) + 2us
 }
