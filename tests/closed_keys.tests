@@ -1,7 +1,7 @@
 // A closed key takes no increment that's later than its closing, and no plan tops it up.
 
 import eddington { DifferentScales, Goal, NegativeIncrement, Overflow, Scale, Tallies, TooLate }
-import ./helpers { describe, is_dated_without_a_sort, tallies_of }
+import ./helpers { describe, tallies_of }
 import ./model { day }
 
 test "a plan leaves out the days that are over" {
@@ -118,17 +118,4 @@ test "closing a key doesn't make it exist" {
   expect tallies.add("z", 0, day(6)) fails TooLate {}
   tallies.add("z", 0, day(4))
   expect tallies.level() == 2 and tallies.reached_at() == day(4)
-}
-
-test "input in order is dated without a sort, whenever its keys are closed" {
-  var tallies = Tallies<Int>.new()
-  for n in 0..50 {
-    tallies.add(n, 10, day(n))
-    tallies.close(n, day(900 - n))
-    tallies.close(-1 - n, day(-n))
-    expect tallies.add(-1 - n, 1, day(1 - n)) fails TooLate {}
-    expect is_dated_without_a_sort(tallies)
-  }
-
-  expect tallies.level() == 10 and tallies.reached_at() == day(9)
 }

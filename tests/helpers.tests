@@ -3,7 +3,8 @@
 
 import eddington { KeyedSketch, Plan, Scale, Scores, Sketch, Tallies }
 import sim
-import ./model { Dated, Increment, day }
+import time
+import ./model { Dated, Few, Increment, day }
 
 // Small scores often tie, with each other and with a threshold.
 pub type Small = Int where -2 <= it <= 20
@@ -77,4 +78,25 @@ pub fn describe(answer: Plan<Text>?) -> Text {
   plan = answer else return "no plan"
   top_ups = plan.top_ups.map(top_up => "{top_up.key}+{top_up.amount}, ").join("")
   "{top_ups}{plan.new_keys} new, cost {plan.cost}"
+}
+
+// Three trackers take scores and merge with each other, or with themselves, in any order.
+pub type Which = Int where 0 <= it <= 2
+pub type Step = add(Which, Few, Few, i8) | merge(Which, Which)
+pub type Steps = List<Step> where it.size <= 16
+
+pub fn year(number: Int) -> Moment {
+  time.parse("{number}-01-01T00:00:00Z") else panic("there's no year {number}")
+}
+
+// Its increments are listed by paper, and so are out of order.
+pub fn citation_report() -> List<Entry<Text>> {
+  [
+    ("Moths", 2, year(2010)),
+    ("Moths", 1, year(2011)),
+    ("Moths", 4, year(2026)),
+    ("Owls", 1, year(2012)),
+    ("Owls", 1, year(2013)),
+    ("Owls", 3, year(2025)),
+  ]
 }

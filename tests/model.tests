@@ -107,3 +107,19 @@ pub fn least_cost(totals: [Int], goal: Goal) -> Int {
 
   least
 }
+
+// A sketch's level and date, with every time that it has seen.
+pub data Diary { level: Int = 0, date: Moment? = none, times: List<Moment> = [] }
+
+pub fn Diary.add(edit self, at: Moment, level: Int) {
+  @times.push(at)
+  if level > @level { @date = @times.max() }
+  @level = level
+}
+
+pub fn Diary.merge(edit self, other: Diary, level: Int) {
+  @times.extend(other.times)
+  sides = [(@level, @date), (other.level, other.date)].filter(side => side.0 == level)
+  @date = if sides.is_empty() { @times.max() } else { sides.filter_map(side => side.1).min() }
+  @level = level
+}

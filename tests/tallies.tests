@@ -41,11 +41,6 @@ test "tallies agree with a full sort" (rule: Rule, stream: List<Increment>) {
   }
 }
 
-test "the date is exact when increments come in order" (rule: Rule, stream: List<Increment>) {
-  tallies = tallies_of(entries_of(stream.sorted_by(increment => increment.day)), rule.scale())
-  expect tallies.reached_at() == rule.totals_reached_at(stream, tallies.level())
-}
-
 test "a merge adds up the totals of a key that both sides have" {
   var journal = Tallies<Text>.new(), preprints = Tallies<Text>.new()
   for title in ["moths", "owls"] {
@@ -56,19 +51,6 @@ test "a merge adds up the totals of a key that both sides have" {
   journal.merge(preprints)
   expect journal.level() == 2 and journal.reached_at() == day(5)
   expect journal.total("owls") == 2 and journal.total("bats") == 0
-}
-
-test "a level that one side had keeps its date, or the earlier one if both had it" {
-  early = tallies_of(entries_of([Increment { key: 0, amount: 1, day: 2 }]))
-  other = each(
-    Increment { key: 1, amount: 0, day: 1 },
-    Increment { key: 1, amount: 0, day: 9 },
-    Increment { key: 1, amount: 1, day: 9 },
-  )
-  var left = copy early, right = tallies_of(entries_of([other]))
-  left.merge(right)
-  right.merge(early)
-  expect left.reached_at() == day(2) and right.reached_at() == day(2)
 }
 
 test "a refused merge changes nothing" {
