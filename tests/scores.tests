@@ -1,5 +1,7 @@
+// The level, date and goals of the exact tracker of finished scores.
+
 import eddington { DifferentScales, Goal, Scale, Scores }
-import ./helpers { Small, scores_of }
+import ./helpers { Level, Small, scores_of, undated }
 import ./model { Dated, Rule, day }
 
 test "three rides of at least three miles make level 3" {
@@ -85,4 +87,44 @@ test "merged trackers agree with a sort of all their scores" (
     stream.extend(dated)
     expect_model(whole, rule, stream)
   }
+}
+
+test "finished scores say what any level lacks" {
+  rides = scores_of(undated([3, 0, 6, 1, 5]))
+  expect rides.level() == 3
+  expect rides.goal_for(4) == Goal { level: 4, threshold: 4, missing: 2 }
+  expect rides.goal_for(5) == Goal { level: 5, threshold: 5, missing: 3 }
+  expect rides.goal_for(7) == Goal { level: 7, threshold: 7, missing: 7 }
+  expect rides.goal_for(2) == Goal { level: 2, threshold: 2, missing: 0 }
+  expect rides.goal_for(each(0, -1, Int.min_value())) is none
+}
+
+test "a level past the top of a list has no goal" {
+  rides = scores_of(undated([3, 0, 6, 1, 5]), Scale.listed([5, 10, 10, 42]))
+  expect rides.goal_for(4) == Goal { level: 4, threshold: 42, missing: 4 }
+  expect rides.goal_for(5) is none
+}
+
+test "a merge keeps the scores that count toward a far level" {
+  var ours = scores_of(undated([1, 1, 100])), theirs = scores_of(undated([2, 2, 2, 50]))
+  if each(false, true) { swap(edit ours, edit theirs) }
+  ours.merge(theirs)
+  expect ours.level() == 2
+  expect ours.goal_for(50) == Goal { level: 50, threshold: 50, missing: 48 }
+  expect ours.goal_for(51) == Goal { level: 51, threshold: 51, missing: 50 }
+  expect ours.goal_for(101) == Goal { level: 101, threshold: 101, missing: 101 }
+}
+
+test "any goal of finished scores agrees with a full sort" (
+  rule: Rule,
+  ours: List<Small>,
+  theirs: List<Small>,
+  level: Level,
+) {
+  all = (ours + theirs).map(score => Int(score))
+  var scores = scores_of(undated(all[..ours.size]), rule.scale())
+  expect scores.goal_for(level) == rule.goal_for(all[..ours.size], level)
+  scores.merge(scores_of(undated(all[ours.size..]), rule.scale()))
+  expect scores.goal_for(level) == rule.goal_for(all, level)
+  expect scores.goal_for(scores.level() + 1) == scores.next()
 }

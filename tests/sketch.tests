@@ -1,3 +1,5 @@
+// The level of a sketch of finished scores stays close below the exact one, also after merges.
+
 import eddington { DifferentPrecisions, DifferentScales, Overflow, Scale, Sketch }
 import ./helpers { Precision, SketchScore, sketch_of }
 import ./model { Dated, Rule, day }

@@ -1,6 +1,8 @@
+// The totals, level and goals of an exact tally, after adds and merges.
+
 import eddington { DifferentScales, Goal, NegativeIncrement, Overflow, Scale, Tallies }
-import ./helpers { entries_of, on_day_1, tallies_of }
-import ./model { Increment, Rule, day, least_cost, totals_of }
+import ./helpers { Level, entries_of, on_day_1, tallies_of }
+import ./model { Increment, Rule, day, totals_of }
 
 test "citations raise a scholar's level" {
   var papers = tallies_of(on_day_1([("moths", 1), ("owls", 5), ("bats", 0)]))
@@ -76,45 +78,27 @@ test "merged tallies agree with a sort of all their totals" (
   }
 }
 
-test "the cheapest plan tops up the nearest keys, and the oldest of those that tie" {
-  papers = tallies_of(on_day_1([("ants", 0), ("bats", 1), ("cats", 9), ("dogs", 2), ("eels", 1)]))
-  plan = papers.cheapest_plan() else panic("the scale has no top")
-  expect plan.goal == Goal { level: 3, threshold: 3, missing: 2 }
-  expect plan.top_ups.map(top_up => "{top_up.key}+{top_up.amount}") == ["dogs+1", "bats+2"]
-  expect plan.new_keys == 0 and plan.cost == 3
-}
-
-test "a plan can cost more than an Int holds" {
-  var tallies = Tallies<Text>.new(Scale.listed([1, Int.max_value()]))
-  tallies.add("only", 1, day(1))
-  plan = tallies.cheapest_plan() else panic("there's a second level")
-  expect plan.new_keys == 1 and plan.cost == 2 * i128(Int.max_value()) - 1
-}
-
-test "a plan reaches the next level, and nothing cheaper does" (
+test "any goal of a tally agrees with a full sort" (
   rule: Rule,
   stream: List<Increment>,
+  level: Level,
 ) {
-  var tallies = tallies_of(entries_of(stream), rule.scale())
-  totals = totals_of(stream).values()
-  plan = tallies.cheapest_plan() else {
-    expect rule.goal(totals) is none
-    return
-  }
+  tallies = tallies_of(entries_of(stream), rule.scale())
+  expect tallies.goal_for(level) == rule.goal_for(totals_of(stream).values(), level)
+  expect tallies.goal_for(tallies.level() + 1) == tallies.next()
+}
 
-  expect plan.goal == rule.goal(totals)
-  expect plan.cost == least_cost(totals, plan.goal)
+fn levels_of_two_tallies() -> (Int, Int) {
+  var numbered = Tallies<Int>.new(), named = Tallies<Text>.new()
+  numbered.add(1, 12, day(1))
+  named.add("Owls", 5, day(1))
+  numbered.close(1, day(1))
+  named.close("Owls", day(1))
+  numbered.merge(Tallies<Int>.new())
+  named.merge(Tallies<Text>.new())
+  (numbered.level(), named.level())
+}
 
-  var spent = 0
-  for top_up in plan.top_ups {
-    tallies.add(top_up.key, top_up.amount, day(0))
-    spent += top_up.amount
-  }
-
-  for n in 0..plan.new_keys {
-    tallies.add(100 + n, max(plan.goal.threshold, 0), day(0))
-    spent += tallies.total(100 + n)
-  }
-
-  expect tallies.level() == plan.goal.level and spent == plan.cost
+test "a function that catches nothing can add, close and merge with two types of key" {
+  expect levels_of_two_tallies() == (1, 1)
 }

@@ -1,9 +1,11 @@
-// The defaults, which scales count as the same, and what each refusal says.
+// What several trackers have in common: the defaults, which scales count as the same, the ends of a
+// scale, and what each refusal says.
 
 import eddington {
-  DifferentPrecisions, DifferentScales, KeyedSketch, NegativeIncrement, Overflow, Scale, Scores,
-  Sketch, Tallies, TooLate,
+  DifferentPrecisions, DifferentScales, Goal, KeyedSketch, NegativeIncrement, Overflow, Scale,
+  Scores, Sketch, Tallies, TooLate,
 }
+import ./helpers { on_day_1, scores_of, tallies_of, undated }
 
 test "the defaults are those of the README" {
   expect Scores.new().scale == Scale.standard() and Tallies<Int>.new().scale == Scale.standard()
@@ -29,3 +31,15 @@ expect "{DifferentPrecisions {}}" == "the sketches have different precisions"
 expect "{NegativeIncrement { amount: -3 }}" == "the increment -3 is negative"
 expect "{Overflow {}}" == "a total would be too large for an Int"
 expect "{TooLate {}}" == "a key would have an increment later than its closing"
+
+test "an endless scale's last goal has the last threshold that fits an Int" {
+  (scale, level, threshold) = each(
+    (Scale.squares(), 3_037_000_499, 9_223_372_030_926_249_001),
+    (Scale.linear(2, 2), Int.max_value() / 2, Int.max_value() - 1),
+  )
+  scores = scores_of(undated([Int.max_value()]), scale)
+  tallies = tallies_of(on_day_1([("a", Int.max_value())]), scale)
+  expect scores.goal_for(level) == Goal { level, threshold, missing: level - 1 }
+  expect tallies.goal_for(level) == Goal { level, threshold, missing: level - 1 }
+  expect scores.goal_for(level + 1) is none and tallies.goal_for(level + 1) is none
+}
