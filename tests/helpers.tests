@@ -22,6 +22,11 @@ pub type SketchLevel = Int where -1 <= it <= 15
 // The model has eight keys, so most of these have to forget some.
 pub type Capacity = Int where 1 <= it <= 8
 
+// Three trackers take scores and merge with each other, or with themselves, in any order.
+pub type Which = Int where 0 <= it <= 2
+pub type Step = add(Which, Few, Few, i8) | merge(Which, Which)
+pub type Steps = List<Step> where it.size <= 16
+
 pub fn scores_of(stream: [Dated], scale: Scale = Scale.standard()) -> Scores {
   var scores = Scores.new(scale)
   for dated in stream { scores.add(dated.score, day(dated.day)) }
@@ -36,6 +41,10 @@ pub fn sketch_of(stream: [Dated], scale: Scale = Scale.standard(), precision: In
 
 // Makes a stream of scores that were all finished on day 1.
 pub fn undated(scores: [Int]) -> List<Dated> { scores.map(score => Dated { score, day: 1 }) }
+
+pub fn with_days(stream: [(SketchScore, u8)]) -> List<Dated> {
+  stream.map(((score, number)) => Dated { score, day: number })
+}
 
 // The arguments of a keyed `add`: a key, an amount and a time.
 pub type Entry<K> = (K, Int, Moment)
@@ -68,23 +77,6 @@ pub fn on_day_1(amounts: [(Text, Int)]) -> List<Entry<Text>> {
   amounts.map(((key, amount)) => (key, amount, day(1)))
 }
 
-// A sort would have to copy the history, so an answer that allocates nothing didn't take one.
-pub fn is_dated_without_a_sort<K: Key + Copy + Owned>(tallies: Tallies<K>) -> Bool {
-  sim.bytes_allocated(() => { _ = tallies.reached_at() }) == 0
-}
-
-// Writes a plan as in "mon+1, tue+2, 0 new, cost 3".
-pub fn describe(answer: Plan<Text>?) -> Text {
-  plan = answer else return "no plan"
-  top_ups = plan.top_ups.map(top_up => "{top_up.key}+{top_up.amount}, ").join("")
-  "{top_ups}{plan.new_keys} new, cost {plan.cost}"
-}
-
-// Three trackers take scores and merge with each other, or with themselves, in any order.
-pub type Which = Int where 0 <= it <= 2
-pub type Step = add(Which, Few, Few, i8) | merge(Which, Which)
-pub type Steps = List<Step> where it.size <= 16
-
 pub fn year(number: Int) -> Moment {
   time.parse("{number}-01-01T00:00:00Z") else panic("there's no year {number}")
 }
@@ -99,4 +91,16 @@ pub fn citation_report() -> List<Entry<Text>> {
     ("Owls", 1, year(2013)),
     ("Owls", 3, year(2025)),
   ]
+}
+
+// A sort would have to copy the history, so an answer that allocates nothing didn't take one.
+pub fn is_dated_without_a_sort<K: Key + Copy + Owned>(tallies: Tallies<K>) -> Bool {
+  sim.bytes_allocated(() => { _ = tallies.reached_at() }) == 0
+}
+
+// Writes a plan as in "mon+1, tue+2, 0 new, cost 3".
+pub fn describe(answer: Plan<Text>?) -> Text {
+  plan = answer else return "no plan"
+  top_ups = plan.top_ups.map(top_up => "{top_up.key}+{top_up.amount}, ").join("")
+  "{top_ups}{plan.new_keys} new, cost {plan.cost}"
 }

@@ -80,3 +80,47 @@ test "a keyed sketch shows a far level once its goal is met, whatever it forgets
 
   expect sketch.level() >= level
 }
+
+test "the goal goes by the sketch's totals, so a forgotten key has to reach the threshold again" {
+  var sketch = keyed_sketch_of(on_day_1([("a", 9), ("b", 1), ("c", 1)]), capacity: 2)
+  goal = Goal { level: 2, threshold: 2, missing: 1 }
+  expect sketch.next() == goal and sketch.total("b") == 0
+
+  sketch.add("b", 1, day(2))
+  expect sketch.next() == goal and sketch.total("b") == 1
+  sketch.add("b", 1, day(3))
+  expect sketch.level() == 2 and sketch.reached_at() == day(3)
+}
+
+// The keys may be kept, forgotten or new, and each is raised in steps until the sketch counts it.
+test "small increments to any keys meet the goal" (
+  rule: Rule,
+  capacity: Capacity,
+  step: Capacity,
+  stream: List<Increment>,
+) {
+  var sketch = keyed_sketch_of(entries_of(stream), rule.scale(), capacity)
+  goal = sketch.next() else return
+
+  // A key that isn't there has a total of 0 but counts toward nothing. Those from 8 up are new.
+  threshold = max(goal.threshold, 1)
+  var missing = goal.missing
+  for key in 0..20 {
+    if missing == 0 { break }
+    if sketch.total(key) >= goal.threshold and key < 8 { continue }
+    expect sketch.next() == Goal { ..goal, missing }
+
+    // The first step can be forgotten at once, but that makes room for the rest.
+    for _ in 0..=threshold {
+      if sketch.total(key) < threshold { sketch.add(key, step, day(0)) }
+    }
+
+    expect sketch.total(key) >= goal.threshold
+    missing -= 1
+
+    // A passing key doesn't undo that.
+    if goal.threshold > 0 { sketch.add(100 + key, 0, day(0)) }
+  }
+
+  expect missing == 0 and sketch.level() == goal.level
+}

@@ -1,12 +1,8 @@
 // The level of a sketch of finished scores stays close below the exact one, also after merges.
 
 import eddington { DifferentPrecisions, DifferentScales, Overflow, Scale, Sketch }
-import ./helpers { Precision, SketchScore, sketch_of }
+import ./helpers { Precision, SketchScore, sketch_of, with_days }
 import ./model { Dated, Rule, day }
-
-fn with_days(stream: [(SketchScore, u8)]) -> List<Dated> {
-  stream.map(((score, number)) => Dated { score, day: number })
-}
 
 fn expect_bounds(sketch: Sketch, rule: Rule, stream: [Dated]) {
   exact = rule.level(stream.map(dated => dated.score))
@@ -39,25 +35,6 @@ test "a sketch stays close below the exact level" (
 
 test "any scores keep a sketch in bounds" (rule: Rule, precision: Precision, stream: List<Dated>) {
   expect_bounds(sketch_of(stream, rule.scale(), precision), rule, stream)
-}
-
-test "meeting a sketch's goal raises its level" (
-  rule: Rule,
-  precision: Precision,
-  small: List<(SketchScore, u8)>,
-) {
-  var sketch = sketch_of(with_days(small), rule.scale(), precision)
-  goal = sketch.next() else {
-    expect rule.threshold(sketch.level() + 1) is none
-    return
-  }
-
-  for _ in 0..goal.missing {
-    expect sketch.level() == goal.level - 1
-    sketch.add(goal.threshold, day(0))
-  }
-
-  expect sketch.level() == goal.level
 }
 
 test "merged sketches stay in the same bounds" (

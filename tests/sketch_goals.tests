@@ -1,7 +1,7 @@
 // A sketch of finished scores says what it needs to show any level.
 
 import eddington { Goal, Scale, Sketch }
-import ./helpers { Precision, SketchLevel, SketchScore, sketch_of, undated }
+import ./helpers { Precision, SketchLevel, SketchScore, sketch_of, undated, with_days }
 import ./model { Rule, day }
 
 const six_scores: List<Int> = [12, 7, 7, 3, 1, 30]
@@ -181,4 +181,23 @@ test "the top level's goal is the exact one, however the scores were split and m
     expect whole.goal_for(top) == if top >= 1 { some(exact) } else { none }
     expect whole.level() <= max(top, 0) and (whole.level() >= top) == (at_top >= top)
   }
+}
+
+test "meeting a sketch's goal raises its level" (
+  rule: Rule,
+  precision: Precision,
+  small: List<(SketchScore, u8)>,
+) {
+  var sketch = sketch_of(with_days(small), rule.scale(), precision)
+  goal = sketch.next() else {
+    expect rule.threshold(sketch.level() + 1) is none
+    return
+  }
+
+  for _ in 0..goal.missing {
+    expect sketch.level() == goal.level - 1
+    sketch.add(goal.threshold, day(0))
+  }
+
+  expect sketch.level() == goal.level
 }

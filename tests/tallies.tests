@@ -1,8 +1,9 @@
 // The totals, level and goals of an exact tally, after adds and merges.
 
-import eddington { DifferentScales, Goal, NegativeIncrement, Overflow, Scale, Tallies }
+import eddington { DifferentScales, Goal, NegativeIncrement, Overflow, Scale, Tallies, TopUp }
 import ./helpers { Level, entries_of, on_day_1, tallies_of }
 import ./model { Increment, Rule, day, totals_of }
+import ./wide_streams { Event, all_totals, draw_events, expect_safe_date, feed, totals_by }
 
 test "citations raise a scholar's level" {
   var papers = tallies_of(on_day_1([("moths", 1), ("owls", 5), ("bats", 0)]))
@@ -101,4 +102,53 @@ fn levels_of_two_tallies() -> (Int, Int) {
 
 test "a function that catches nothing can add, close and merge with two types of key" {
   expect levels_of_two_tallies() == (1, 1)
+}
+
+// Sorts every key that's short of the goal. The sort is stable, so the oldest of a tie comes first.
+fn plain_top_ups(totals: Map<Int, Int>, goal: Goal) -> List<TopUp<Int>> {
+  short = totals.filter_map((key, total) => if total < goal.threshold {
+    TopUp<Int> { key, amount: goal.threshold - total }
+  } else {
+    none
+  })
+
+  copy short.sorted_by(top_up => top_up.amount).first_items(goal.missing)
+}
+
+fn expect_wide_model(tallies: Tallies<Int>, rule: Rule, events: [Event]) {
+  totals = all_totals(events)
+  expect tallies.totals.entry_list() == totals.entry_list()
+  expect tallies.level() == rule.level(totals.values())
+  expect tallies.next() == rule.goal(totals.values())
+  expect_safe_date(rule, events, tallies.level(), tallies.reached_at())
+  if tallies.reached_at() is some(date) {
+    expect rule.level(totals_by(events, date - 1us).values()) < tallies.level()
+  }
+
+  expect tallies.cheapest_plan()?.goal == tallies.next()
+  plan = tallies.cheapest_plan() else return
+  expect plan.top_ups == plain_top_ups(totals, plan.goal)
+  expect plan.new_keys == plan.goal.missing - plan.top_ups.size
+  expect plan.cost
+    == plan.top_ups.sum(top_up => top_up.amount) + plan.new_keys * max(plan.goal.threshold, 0)
+}
+
+test "wide tallies agree with a full sort, between merges and increments" (rule: Rule, seed: u16) {
+  set_time_limit(120s)
+  var whole = Tallies<Int>.new(rule.scale()), accepted = List<Event>()
+  for events in draw_events(seed).chunks(80) {
+    accepted.extend(feed(edit whole, events[..40]))
+    expect_wide_model(whole, rule, accepted)
+
+    var part = Tallies<Int>.new(rule.scale())
+    merged = feed(edit part, events[40..])
+    if part.totals.any((key, total) => total > Int.max_value() - whole.total(key)) {
+      expect whole.merge(part) fails Overflow {}
+    } else {
+      whole.merge(part)
+      accepted.extend(merged)
+    }
+
+    expect_wide_model(whole, rule, accepted)
+  }
 }

@@ -1,8 +1,70 @@
-// A keyed sketch says whether it has ever forgotten a key, and is exact until it has.
+// Which keys a keyed sketch forgets, and what that does to its level. It says whether it has ever
+// forgotten one, and is exact until it has.
 
 import eddington { DifferentScales, KeyedSketch, NegativeIncrement, Overflow, Scale, Tallies }
 import ./helpers { Capacity, keyed_sketch_of, on_day_1 }
 import ./model { Increment, Rule, day }
+
+test "busy keys outlast a crowd of keys that are seen once" {
+  var sketch = KeyedSketch<Text>.new(capacity: 50)
+  for n in 0..1000 {
+    sketch.add("busy {n % 10}", 1, day(n))
+    sketch.add("passing {n}", 1, day(n))
+  }
+
+  expect sketch.level() == 10 and sketch.reached_at() == day(99)
+}
+
+test "a total isn't forgotten while a lower one is kept" {
+  entries = on_day_1([("a", 100), ("b", 199), ("c", 199)])
+  sketch = keyed_sketch_of(entries, Scale.linear(100, 100), 2)
+  expect ["a", "b", "c"].map(key => sketch.total(key)).sorted() == [0, 0, 199]
+}
+
+test "one stray key doesn't wipe out the busy ones when their totals tie" {
+  var sketch = KeyedSketch<Int>.new(Scale.linear(100, 1), 100)
+  for key in 0..100 { sketch.add(key, 99, day(1)) }
+  sketch.add(-1, 1, day(2))
+  for key in 0..100 { sketch.add(key, 30, day(3)) }
+  expect sketch.level() == 30
+}
+
+test "keys that take turns still raise the level when there are too many of them" {
+  keys = each(101, 150)
+  var sketch = KeyedSketch<Int>.new(capacity: 100)
+  for round in 0..20 {
+    for key in 0..keys { sketch.add(key, 1, day(round)) }
+  }
+
+  expect sketch.level() == 20
+}
+
+test "keys that take turns raise the level when there are three times too many" {
+  var sketch = KeyedSketch<Int>.new(capacity: 100)
+  for round in 0..20 {
+    for key in 0..300 { sketch.add(key, 1, day(round)) }
+  }
+
+  // The real level is 20.
+  expect sketch.level() == 15
+}
+
+test "busy keys that come late aren't shut out by old ones that tie with them" {
+  passing = each(30, 60, 90)
+  var sketch = KeyedSketch<Text>.new(capacity: 100)
+  for n in 0..100 { sketch.add("old {n}", 1, day(0)) }
+  for round in 0..50 {
+    for n in 0..5 { sketch.add("busy {n}", 1, day(round)) }
+    for n in 0..passing { sketch.add("passing {round} {n}", 1, day(round)) }
+  }
+
+  expect sketch.level() == 5
+}
+
+test "a key that's forgotten starts again, which can cost a level" {
+  sketch = keyed_sketch_of(on_day_1([("a", 9), ("b", 1), ("c", 1), ("b", 1)]), capacity: 2)
+  expect sketch.level() == 1
+}
 
 test "idle keys hold a sketch low unless it has room for the busy ones too, and it says so" {
   set_time_limit(120s)

@@ -1,8 +1,11 @@
 // A closed key takes no increment that's later than its closing, and no plan tops it up.
 
-import eddington { DifferentScales, Goal, NegativeIncrement, Overflow, Scale, Tallies, TooLate }
+import eddington {
+  DifferentScales, Goal, NegativeIncrement, Overflow, Scale, Tallies, TooLate, TopUp,
+}
+import random
 import ./helpers { describe, tallies_of }
-import ./model { day }
+import ./model { Few, Increment, Rule, day, least_cost, totals_of }
 
 test "a plan leaves out the days that are over" {
   var rides = tallies_of<Text>([
@@ -118,4 +121,138 @@ test "closing a key doesn't make it exist" {
   expect tallies.add("z", 0, day(6)) fails TooLate {}
   tallies.add("z", 0, day(4))
   expect tallies.level() == 2 and tallies.reached_at() == day(4)
+}
+
+data Closing { key: Few, day: u8 }
+
+// Two tallies take adds, closings and merges in any order. A call acts on one of them, until
+// `switch` changes which.
+type Call = add(Increment) | close(Closing) | merge | switch
+
+// The model of a tally, which lists every increment and closing that it has accepted.
+data History { increments: List<Increment> = [], closings: List<Closing> = [] }
+
+fn History.after(self, call: Call, other: History) -> History {
+  match call {
+    :add(increment) => History { ..self, increments: @increments + [increment] }
+    :close(closing) => History { ..self, closings: @closings + [closing] }
+    :merge => History {
+      increments: @increments + other.increments,
+      closings: @closings + other.closings,
+    }
+    :switch => self
+  }
+}
+
+fn History.closed_at(self, key: Int) -> Moment? {
+  @closings.filter(closing => closing.key == key).map(closing => day(closing.day)).min()
+}
+
+// The keys that have an increment later than their closing.
+fn History.late_keys(self) -> List<Int> {
+  @increments
+    .filter(increment => @closed_at(increment.key) is some(at) and day(increment.day) > at)
+    .map(increment => Int(increment.key))
+}
+
+fn expect_plan(tallies: Tallies<Int>, history: History, goal: Goal) {
+  plan = tallies.cheapest_plan_for(goal.level) else panic("a level with a goal has a plan")
+  expect plan.goal == goal
+
+  // A closed key is only of use if it has reached the threshold.
+  usable = totals_of(history.increments)
+    .filter((key, total) => total >= goal.threshold or history.closed_at(key) is none)
+  expect plan.cost == least_cost(usable.values(), goal)
+
+  // The sort is stable, so the oldest of a tie comes first.
+  short = usable
+    .filter((_, total) => total < goal.threshold)
+    .map((key, total) => TopUp<Int> { key, amount: goal.threshold - total })
+    .sorted_by(top_up => top_up.amount)
+  expect plan.top_ups == short.first_items(goal.missing)
+
+  // It can be carried out after every closing.
+  var done = copy tallies
+  for top_up in plan.top_ups { done.add(top_up.key, top_up.amount, day(1000)) }
+  for n in 0..plan.new_keys { done.add(100 + n, max(goal.threshold, 0), day(1000)) }
+  expect done.level() == max(goal.level, tallies.level())
+}
+
+fn expect_model(tallies: Tallies<Int>, rule: Rule, history: History, level: Int) {
+  for key in 0..=7 { expect tallies.closed_at(key) == history.closed_at(key) }
+
+  // The model works these out without the closings.
+  totals = totals_of(history.increments)
+  expect tallies.totals.entry_list() == totals.entry_list()
+  expect tallies.level() == rule.level(totals.values())
+  expect tallies.next() == rule.goal(totals.values())
+  expect tallies.goal_for(level) == rule.goal_for(totals.values(), level)
+  expect tallies.reached_at() == rule.totals_reached_at(history.increments, tallies.level())
+
+  expect tallies.cheapest_plan() == tallies.cheapest_plan_for(tallies.level() + 1)
+  if tallies.goal_for(level) is some(goal) { expect_plan(tallies, history, goal) }
+}
+
+// Returns the key at fault if the call is refused.
+fn make_call(edit tallies: Tallies<Int>, call: Call, other: Tallies<Int>) -> Int? {
+  {
+    match call {
+      :add(increment) => tallies.add(increment.key, increment.amount, day(increment.day))
+      :close(closing) => tallies.close(closing.key, day(closing.day))
+      :merge => tallies.merge(other)
+      :switch => {}
+    }
+  } catch TooLate(_) {
+    return match call {
+      :add(increment) => increment.key
+      :close(closing) => closing.key
+      else => tallies.late_key(other) else panic("a merge that's too late has a key at fault")
+    }
+  }
+
+  none
+}
+
+fn follow_model(rule: Rule, calls: [Call]) {
+  var ours = Tallies<Int>.new(rule.scale()), theirs = Tallies<Int>.new(rule.scale())
+  var our_history = History {}, their_history = History {}
+  for at, call in calls {
+    if call is :switch {
+      swap(edit ours, edit theirs)
+      swap(edit our_history, edit their_history)
+    }
+
+    after = our_history.after(call, their_history)
+    if make_call(edit ours, call, theirs) is some(key) {
+      expect after.late_keys().has(key)
+    } else {
+      expect after.late_keys().is_empty()
+      our_history = after
+    }
+
+    expect_model(ours, rule, our_history, ours.level() + at % 4)
+  }
+}
+
+// Each merge back and forth multiplies the history, so long runs are cut into short ones.
+test "adds, closings and merges agree with the model" (rule: Rule, calls: List<Call>) {
+  set_time_limit(120s)
+  for run in calls.chunks(20) { follow_model(rule, run) }
+}
+
+// Generated calls are mostly not adds, and their days seldom tie.
+test "so do many adds and few closings, on days that often tie" (rule: Rule, seed: u16) {
+  set_time_limit(120s)
+  var rng = random.new(seed)
+  calls = List.filled_by(40, _ => {
+    key = Few(rng.below(8))
+    match rng.below(12) {
+      0 => Call.merge
+      1 | 2 => Call.switch
+      3 | 4 => Call.close(Closing { key, day: u8(2 + rng.below(4)) })
+      else => Call.add(Increment { key, amount: Few(rng.below(4)), day: u8(rng.below(6)) })
+    }
+  })
+
+  follow_model(rule, calls)
 }
