@@ -5,7 +5,8 @@ import eddington {
   DifferentPrecisions, DifferentScales, Goal, KeyedSketch, NegativeIncrement, Overflow, Scale,
   Scores, Sketch, Tallies, TooLate,
 }
-import ./helpers { on_day_1, scores_of, tallies_of, undated }
+import ./helpers { keyed_sketch_of, on_day_1, scores_of, sketch_of, tallies_of, undated }
+import ./model { Dated, day }
 
 test "the defaults are those of the README" {
   expect Scores.new().scale == Scale.standard() and Tallies<Int>.new().scale == Scale.standard()
@@ -42,4 +43,37 @@ test "an endless scale's last goal has the last threshold that fits an Int" {
   expect scores.goal_for(level) == Goal { level, threshold, missing: level - 1 }
   expect tallies.goal_for(level) == Goal { level, threshold, missing: level - 1 }
   expect scores.goal_for(level + 1) is none and tallies.goal_for(level + 1) is none
+}
+
+test "a scale with no thresholds has no level, date, goal or plan" {
+  scale = Scale.listed([])
+  stream = undated([Int.max_value()])
+  scores = scores_of(stream, scale)
+  expect scores.level() == 0 and scores.reached_at() is none
+  expect scores.next() is none and scores.goal_for(1) is none
+
+  sketch = sketch_of(stream, scale)
+  expect sketch.level() == 0 and sketch.reached_at() is none
+  expect sketch.next() is none and sketch.goal_for(1) is none
+
+  entries = on_day_1([("a", Int.max_value())])
+  tallies = tallies_of(entries, scale)
+  expect tallies.level() == 0 and tallies.reached_at() is none
+  expect tallies.next() is none and tallies.goal_for(1) is none
+  expect tallies.cheapest_plan() is none and tallies.cheapest_plan_for(1) is none
+
+  keyed = keyed_sketch_of(entries, scale)
+  expect keyed.level() == 0 and keyed.reached_at() is none
+  expect keyed.next() is none and keyed.goal_for(1) is none
+}
+
+test "negative scores count toward negative thresholds" {
+  scale = Scale.listed([-5, -5, 0])
+  stream = [Dated { score: -6, day: 1 }, Dated { score: -5, day: 2 }, Dated { score: -1, day: 3 }]
+  goal = Goal { level: 3, threshold: 0, missing: 3 }
+  scores = scores_of(stream, scale)
+  expect scores.level() == 2 and scores.reached_at() == day(3) and scores.next() == goal
+
+  sketch = sketch_of(stream, scale)
+  expect sketch.level() == 2 and sketch.reached_at() == day(3) and sketch.next() == goal
 }

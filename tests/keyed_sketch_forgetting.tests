@@ -2,7 +2,7 @@
 // forgotten one, and is exact until it has.
 
 import eddington { DifferentScales, KeyedSketch, NegativeIncrement, Overflow, Scale, Tallies }
-import ./helpers { Capacity, keyed_sketch_of, on_day_1 }
+import ./helpers { Capacity, keyed_sketch_of, on_day_1, tallies_of }
 import ./model { Increment, Rule, day }
 
 test "busy keys outlast a crowd of keys that are seen once" {
@@ -119,6 +119,20 @@ test "a merge that's refused doesn't pass on that the other side has forgotten" 
   expect ours.merge(theirs) fails Overflow {}
   expect squares.merge(theirs) fails DifferentScales {}
   expect not ours.has_forgotten() and not squares.has_forgotten()
+}
+
+test "a total that was forgotten can't overflow, though it does in an exact tally" {
+  most = Int.max_value()
+  entries = on_day_1([("a", most), ("b", 5), ("c", 1)])
+  var sketch = keyed_sketch_of(entries, Scale.listed([1]), 2)
+  expect sketch.has_forgotten() and sketch.total("b") == 0 and sketch.total("c") == 0
+  sketch.add("b", most, day(1))
+  expect sketch.total("b") == most
+  expect sketch.add("a", 1, day(1)) fails Overflow {}
+
+  var exact = tallies_of(entries, Scale.listed([1]))
+  expect exact.add("b", most, day(1)) fails Overflow {}
+  expect exact.add("a", 1, day(1)) fails Overflow {}
 }
 
 // A sketch beside an exact tally of the same stream. `has_overrun` is whether the stream, or one

@@ -58,6 +58,11 @@ test "only sketches that are alike can be merged" {
   expect sketch.merge(Sketch.new(precision: 10)) fails DifferentPrecisions {}
 }
 
+test "a merge is refused for different scales before different precisions" {
+  var sketch = Sketch.new()
+  expect sketch.merge(Sketch.new(Scale.squares(), 10)) fails DifferentScales {}
+}
+
 test "merges are quick at huge levels, and refuse to overflow" {
   var sketch = Sketch.new(precision: Int.max_value())
   sketch.add(Int.max_value(), day(0))

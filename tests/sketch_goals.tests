@@ -2,7 +2,7 @@
 
 import eddington { Goal, Scale, Sketch }
 import ./helpers { Precision, SketchLevel, SketchScore, sketch_of, undated, with_days }
-import ./model { Rule, day }
+import ./model { Dated, Rule, day }
 
 const six_scores: List<Int> = [12, 7, 7, 3, 1, 30]
 
@@ -67,6 +67,15 @@ test "a far goal asks for scores that won't be rounded below its level" {
   sketch = sketch_of(undated(up_to(1200)))
   expect sketch.goal_for(1001) == Goal { level: 1001, threshold: 1008, missing: 808 }
   expect scores_until(sketch, 1008, 1001) == 808
+}
+
+test "the coarsest sketch asks for the next level's own threshold, and past it for the top one" {
+  stream = List.filled_by(6, at => Dated { score: 6, day: u8(at + 1) })
+  sketch = sketch_of(stream, Scale.listed(up_to(7)), 1)
+  expect sketch.level() == 4 and sketch.reached_at() == day(4)
+  expect sketch.goal_for(5) == Goal { level: 5, threshold: 5, missing: 3 }
+  expect sketch.goal_for(6) == Goal { level: 6, threshold: 7, missing: 6 }
+  expect sketch.goal_for(7) == Goal { level: 7, threshold: 7, missing: 7 }
 }
 
 test "past the last round rank, a goal asks for scores that meet the top level's threshold" {

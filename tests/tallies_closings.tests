@@ -123,6 +123,28 @@ test "closing a key doesn't make it exist" {
   expect tallies.level() == 2 and tallies.reached_at() == day(4)
 }
 
+test "a tally that merges in its own copy doubles its totals, and keeps its closing" {
+  var tallies = tallies_of<Text>([("a", 2, day(1)), ("b", 1, day(2))])
+  tallies.close("a", day(3))
+  expect tallies.level() == 1 and tallies.reached_at() == day(1)
+
+  tallies.merge(tallies)
+  expect tallies.total("a") == 4 and tallies.total("b") == 2
+  expect tallies.level() == 2 and tallies.reached_at() == day(2)
+  expect tallies.closed_at("a") == day(3)
+  expect describe(tallies.cheapest_plan_for(3)) == "b+1, 1 new, cost 4"
+}
+
+test "a key that's closed twice takes increments up to the earlier closing" {
+  var tallies = tallies_of<Text>([("a", 1, day(2))])
+  tallies.close("a", day(9))
+  tallies.close("a", day(4))
+  expect tallies.closed_at("a") == day(4)
+  expect tallies.add("a", 1, day(5)) fails TooLate {}
+  tallies.add("a", 1, day(4))
+  expect tallies.total("a") == 2
+}
+
 data Closing { key: Few, day: u8 }
 
 // Two tallies take adds, closings and merges in any order. A call acts on one of them, until

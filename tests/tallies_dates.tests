@@ -113,6 +113,11 @@ test "tallies have the true date of all that they were given" (rule: Rule, steps
   }
 }
 
+// The tests below would all pass if a sort went unnoticed.
+test "the sort for an increment that's out of order is noticed" {
+  expect not is_dated_without_a_sort(tallies_of<Text>([("a", 1, day(2)), ("b", 1, day(1))]))
+}
+
 test "input in order is dated without a sort, even with ties and refused calls" {
   refused_at = day(each(-1, 900))
   var tallies = Tallies<Text>.new()
