@@ -4,17 +4,12 @@
 # from the package's folder after you change a keyed tracker or its proofs.
 set -eu
 
-package=$PWD
-project=$(mktemp -d)
-trap 'rm -rf "$project"' EXIT
-stet new "$project" tool empty > /dev/null
-cd "$project"
-stet add "$package" local/eddington > /dev/null
+. ./test/importer.sh
 
 # Takes a type of key, and a key of that type.
 release_with() {
   echo "$1"
-  cat > src/main.stet <<END
+  expect_release "24 24 false" <<END
 import local/eddington { KeyedSketch, Tallies }
 import time { Date }
 
@@ -37,8 +32,6 @@ fn main() {
   Console.print("{tallies.total(key)} {sketch.total(key)} {sketch.has_forgotten()}")
 }
 END
-  stet release -o out/main > log 2>&1 || { cat log; exit 1; }
-  [ "$(out/main)" = "24 24 false" ]
 }
 
 release_with Int 1

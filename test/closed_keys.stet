@@ -2,21 +2,9 @@
 // history on every closing, or its own keys on every merge, would take hours.
 
 import eddington { Goal, Scores, Tallies, TopUp }
+import ./timing { Problem, check_time, report }
 
 const count = 1_000_000
-const time_limit = 10s
-
-type Problem = wrong_answer | too_slow
-
-fn check_time(start: MonotonicTime) {
-  if Clock.monotonic() - start >= time_limit { fail Problem.too_slow }
-}
-
-fn report(name: Str, start: MonotonicTime, is_right: Bool) {
-  Console.print("{name}: {(Clock.monotonic() - start).ms()} ms")
-  if not is_right { fail Problem.wrong_answer }
-  check_time(start)
-}
 
 // Each key is given its amount at its own second, and all but the last ten are closed then.
 fn add_key(edit tallies: Tallies<Int>, key: Int) {

@@ -2,21 +2,12 @@
 // the times. A sketch that walked up the levels to a far one would never finish.
 
 import eddington { Goal, KeyedSketch, Scale, Sketch }
+import ./timing { Problem, report }
 
 const count = 2_000_000
-const time_limit = 10s
 
 // A stream from 1 to `count` has level 1,000,000.
 const levels: List<Int> = [1, 1_000_000, 1_000_001, 1_500_001, 4_000_000_000, Int.max_value()]
-
-type Problem = wrong_answer | too_slow
-
-fn report(name: Str, start: MonotonicTime, is_right: Bool) {
-  elapsed = Clock.monotonic() - start
-  Console.print("{name}: {elapsed.ms()} ms")
-  if not is_right { fail Problem.wrong_answer }
-  if elapsed >= time_limit { fail Problem.too_slow }
-}
 
 fn exact_goal(level: Int) -> Goal {
   Goal { level, threshold: level, missing: max(level - max(count - level + 1, 0), 0) }

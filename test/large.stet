@@ -3,15 +3,13 @@
 
 import eddington { KeyedSketch, Scores, Sketch, Tallies }
 import random
+import ./timing { Problem, check_answer }
 
 const count = 2_000_000
 
-data WrongAnswer { tracker: Text }
-
 // Prints the time since the last step, and fails if this step's answer was wrong.
-fn report(edit start: MonotonicTime, tracker: Str, level: Int, is_right: Bool) {
-  Console.print("  {tracker}: level {level} in {(Clock.monotonic() - start).ms()} ms")
-  if not is_right { fail WrongAnswer { tracker } }
+fn end_step(edit start: MonotonicTime, tracker: Str, level: Int, is_right: Bool) {
+  check_answer("  {tracker}, at level {level}", start, is_right)
   start = Clock.monotonic()
 }
 
@@ -33,18 +31,18 @@ fn finished(name: Str, stream: [Int]) {
   var exact = [Scores.new(), Scores.new()]
   for at, score in stream { exact[at % 2].add(score, Moment.from_seconds(at)) }
   exact[0].merge(exact[1])
-  report(edit start, "Scores", exact[0].level(), exact[0].level() == expected)
+  end_step(edit start, "Scores", exact[0].level(), exact[0].level() == expected)
 
-  date = exact[0].reached_at() else fail WrongAnswer { tracker: "reached_at" }
+  date = exact[0].reached_at() else fail Problem.wrong_answer
   is_last_needed = stream[date.seconds()] >= expected
     and stream[..=date.seconds()].count(score => score >= expected) == expected
-  report(edit start, "reached_at", expected, is_last_needed)
+  end_step(edit start, "reached_at", expected, is_last_needed)
 
   var sketches = [Sketch.new(), Sketch.new()]
   for at, score in stream { sketches[at % 2].add(score, Moment.from_seconds(at)) }
   sketches[0].merge(sketches[1])
   level = sketches[0].level()
-  report(edit start, "Sketch", level, level <= expected and level * 100 > expected * 99)
+  end_step(edit start, "Sketch", level, level <= expected and level * 100 > expected * 99)
 }
 
 fn keyed(name: Str, stream: [(Int, Int)]) {
@@ -57,17 +55,17 @@ fn keyed(name: Str, stream: [(Int, Int)]) {
   var exact = [Tallies<Int>.new(), Tallies<Int>.new()]
   for at, (key, amount) in stream { exact[at % 2].add(key, amount, Moment.from_seconds(at)) }
   exact[0].merge(exact[1])
-  report(edit start, "Tallies", exact[0].level(), exact[0].level() == expected)
+  end_step(edit start, "Tallies", exact[0].level(), exact[0].level() == expected)
 
-  plan = exact[0].cheapest_plan() else fail WrongAnswer { tracker: "cheapest_plan" }
+  plan = exact[0].cheapest_plan() else fail Problem.wrong_answer
   for top_up in plan.top_ups { exact[0].add(top_up.key, top_up.amount, Moment.epoch()) }
   for n in 1..=plan.new_keys { exact[0].add(-n, plan.goal.threshold, Moment.epoch()) }
-  report(edit start, "cheapest_plan", exact[0].level(), exact[0].level() == expected + 1)
+  end_step(edit start, "cheapest_plan", exact[0].level(), exact[0].level() == expected + 1)
 
   var sketches = [KeyedSketch<Int>.new(), KeyedSketch<Int>.new()]
   for at, (key, amount) in stream { sketches[at % 2].add(key, amount, Moment.from_seconds(at)) }
   sketches[0].merge(sketches[1])
-  report(edit start, "KeyedSketch", sketches[0].level(), sketches[0].level() <= expected)
+  end_step(edit start, "KeyedSketch", sketches[0].level(), sketches[0].level() <= expected)
 }
 
 fn main() {

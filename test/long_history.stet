@@ -3,27 +3,18 @@
 
 import eddington { Tallies }
 import random
+import ./timing { Problem, check_time, report }
 
 const count = 2_000_000
 const keys = 1000
-const time_limit = 10s
-
-type Problem = wrong_date | too_slow
 
 // The increment at each second adds 1 to the next key in turn.
 fn add_second(edit tallies: Tallies<Int>, second: Int) {
   tallies.add(second % keys, 1, Moment.from_seconds(second))
 }
 
-fn check_time(start: MonotonicTime) {
-  if Clock.monotonic() - start >= time_limit { fail Problem.too_slow }
-}
-
-fn report(name: Str, start: MonotonicTime, tallies: Tallies<Int>) {
-  is_right = tallies.level() == 1000 and tallies.reached_at() == Moment.from_seconds(999_999)
-  Console.print("{name}: level {tallies.level()} in {(Clock.monotonic() - start).ms()} ms")
-  if not is_right { fail Problem.wrong_date }
-  check_time(start)
+fn has_right_answers(tallies: Tallies<Int>) -> Bool {
+  tallies.level() == 1000 and tallies.reached_at() == Moment.from_seconds(999_999)
 }
 
 fn ask_every_time() {
@@ -34,13 +25,13 @@ fn ask_every_time() {
 
     // Level n is completed by the nth key of the nth round.
     if tallies.reached_at() != Moment.from_seconds((tallies.level() - 1) * (keys + 1)) {
-      fail Problem.wrong_date
+      fail Problem.wrong_answer
     }
 
     if second % keys == 0 { check_time(start) }
   }
 
-  report("in order, asked after each", start, tallies)
+  report("in order, asked after each", start, has_right_answers(tallies))
 }
 
 // The merge leaves the first few increments out of order, but only until the level is raised.
@@ -51,24 +42,24 @@ fn ask_every_time_after_a_merge() {
   tallies.merge(other)
   for second in 0..1_000_000 {
     add_second(edit tallies, second)
-    if tallies.reached_at() is none { fail Problem.wrong_date }
+    if tallies.reached_at() is none { fail Problem.wrong_answer }
     if second % keys == 0 { check_time(start) }
   }
 
   tallies.merge(Tallies<Int>.new())
   for _ in 0..10_000 {
-    if tallies.reached_at() != Moment.from_seconds(999_999) { fail Problem.wrong_date }
+    if tallies.reached_at() != Moment.from_seconds(999_999) { fail Problem.wrong_answer }
     check_time(start)
   }
 
-  report("after a merge, asked after each", start, tallies)
+  report("after a merge, asked after each", start, has_right_answers(tallies))
 }
 
 fn ask_once(name: Str, seconds: [Int]) {
   start = Clock.monotonic()
   var tallies = Tallies<Int>.new()
   for second in seconds { add_second(edit tallies, second) }
-  report(name, start, tallies)
+  report(name, start, has_right_answers(tallies))
 }
 
 fn merge_in_parts(seconds: [Int]) {
@@ -81,7 +72,7 @@ fn merge_in_parts(seconds: [Int]) {
     check_time(start)
   }
 
-  report("merged ten at a time", start, whole)
+  report("merged ten at a time", start, has_right_answers(whole))
 }
 
 fn main() {

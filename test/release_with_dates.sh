@@ -3,23 +3,7 @@
 # package's claims again for the program's own type of key, without the help of proofs/found/.
 set -eu
 
-package=$PWD
-project=$(mktemp -d)
-trap 'rm -rf "$project"' EXIT
-stet new "$project" tool empty > /dev/null
-cd "$project"
-stet add "$package" local/eddington > /dev/null
-
-# Releases the program on standard input, and checks what it prints.
-expect_release() {
-  cat > src/main.stet
-  stet release -o out/main
-  printed=$(out/main)
-  if [ "$printed" != "$1" ]; then
-    echo "It printed \"$printed\", and not \"$1\"."
-    exit 1
-  fi
-}
+. ./test/importer.sh
 
 expect_release "level 1" <<'END'
 import local/eddington { Tallies }
