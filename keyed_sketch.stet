@@ -12,11 +12,11 @@ import ./increments {
 }
 import ./ladder { Ladder }
 import ./levels {
-  Goal, Overflow, count_toward, goal_after, has_done, higher_totals_count_as_many, is_goal,
-  is_goal_for, is_level,
+  Goal, Overflow, count_toward, goal_after, has_done, higher_totals_count_as_many, is_goal_for,
+  is_level,
 }
 import ./scale { DifferentScales, Positive, Scale }
-import ./select { are_highest, count_from, highest }
+import ./select { are_highest, count_reaching, highest }
 import ./totals { NegativeIncrement, credit, credit_all, crosses, goal_of, is_counted }
 
 // Keeps at most `capacity` keys, or twice its level if that's more. It's exact until it has seen
@@ -225,7 +225,7 @@ pub fn KeyedSketch.reached_at(self) -> Moment? {
 // `total`, so a key that was forgotten has to reach the threshold again. The exact level may need
 // less.
 pub fn KeyedSketch.next(self) -> Goal? {
-  claim is_goal(@scale(), @totals.values(), @level(), result)
+  claim is_goal_for(@scale(), @totals.values(), @level() + 1, result)
 
   // Whatever was forgotten, the goal is enough for the real level.
   claim if result is some(goal) {
@@ -356,5 +356,5 @@ fn keep_highest<K: Key + Copy + Owned>(
 
 proof fn counts_from_its_threshold<K: Key>(scale: Scale, totals: Map<K, Int>, level: Int) {
   claim count_toward(scale, totals.values(), level)
-    == if scale.exact_threshold(level) is some(bar) { count_from(totals, bar) } else { 0 }
+    == if scale.exact_threshold(level) is some(bar) { count_reaching(totals, bar) } else { 0 }
 }

@@ -12,11 +12,11 @@ pub Overflow is Shown {
   fn text(self) -> Text { "a total would be too large for an Int" }
 }
 
-// Returns the goal after `level`, when `ahead` items already count toward it.
-internal fn goal_after(scale: Scale, level: Int, ahead: Int) -> Goal? {
-  require 0 <= ahead <= level
+// Returns the goal after the level `reached`, when `ahead` items already count toward it.
+internal fn goal_after(scale: Scale, reached: Int, ahead: Int) -> Goal? {
+  require 0 <= ahead <= reached
 
-  next = try level.checked_add(1)
+  next = try reached.checked_add(1)
   Goal { level: next, threshold: try scale.threshold(next), missing: next - ahead }
 }
 
@@ -49,25 +49,13 @@ pub spec fn is_goal_for(scale: Scale, scores: [Int], level: Int, answer: Goal?) 
   }
 }
 
-// Whether a goal says exactly what the scores lack for the level after `level`. Only a level that
-// no score could count toward has no goal.
-pub spec fn is_goal(scale: Scale, scores: [Int], level: Int, next: Goal?) -> Bool {
-  if next is some(goal) {
-    goal.level == level + 1
-      and scale.exact_threshold(goal.level) == goal.threshold
-      and goal.missing == goal.level - count_toward(scale, scores, goal.level)
-  } else {
-    every score: Int { not scale.meets(score, level + 1) }
-  }
-}
-
-// Whether a level and its goal are what they should be after `more` items have come up to an
+// Whether the level `reached` and the next goal are right after `more` items have come up to an
 // earlier goal's threshold. That many fewer are missing, and the last one raises the level.
-pub spec fn has_done(goal: Goal, more: Int, level: Int, next: Goal?) -> Bool {
+pub spec fn has_done(goal: Goal, more: Int, reached: Int, next: Goal?) -> Bool {
   if more == goal.missing {
-    level == goal.level
+    reached == goal.level
   } else {
-    level == goal.level - 1
+    reached == goal.level - 1
       and next is some(rest)
       and rest.level == goal.level
       and rest.threshold == goal.threshold

@@ -3,7 +3,7 @@
 part proofs/plans
 
 import ./levels { Goal, covers }
-import ./select { count_from, nth_lowest }
+import ./select { count_reaching, nth_lowest }
 
 pub data TopUp<K: Owned> { key: K, amount: Int }
 
@@ -71,8 +71,8 @@ internal fn cheapest<K: Key + Copy + Owned>(
   claim every later: Map<K, Int> {
     if can_grow_into(totals, closed, later)
         and (goal.missing == 0
-          or count_from(later, goal.threshold)
-            >= count_from(totals, goal.threshold) + goal.missing) {
+          or count_reaching(later, goal.threshold)
+            >= count_reaching(totals, goal.threshold) + goal.missing) {
       later.values().sum() - totals.values().sum() >= result.cost
     }
   }
@@ -101,7 +101,8 @@ internal fn cheapest<K: Key + Copy + Owned>(
   prove cost == price * new_keys + top_ups.sum(top_up => top_up.amount)
   prove every later: Map<K, Int> {
     if can_grow_into(totals, closed, later)
-        and count_from(later, goal.threshold) >= count_from(totals, goal.threshold) + goal.missing {
+        and count_reaching(later, goal.threshold)
+          >= count_reaching(totals, goal.threshold) + goal.missing {
       later.values().sum() - totals.values().sum() >= cost
     }
   } by {

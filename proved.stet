@@ -5,7 +5,7 @@ import ./closings { TooLate }
 import ./keyed_sketch { KeyedSketch }
 import ./levels { Goal, Overflow, count_toward, is_goal_for, is_level, reaches }
 import ./scale { Positive, Scale }
-import ./select { count_from }
+import ./select { count_reaching }
 import ./sketch { Sketch }
 import ./tallies { Tallies }
 import ./totals { NegativeIncrement }
@@ -83,10 +83,10 @@ fn follow_plan<K: Key + Copy + Owned>(edit tallies: Tallies<K>, level: Int, unus
   }
 
   plan = tallies.cheapest_plan_for(level) else return
-  spec counted = count_from(tallies.totals, plan.goal.threshold)
+  spec counted = count_reaching(tallies.totals, plan.goal.threshold)
   for done, top_up in plan.top_ups {
     invariant done > 0 or tallies.level() == (old tallies).level()
-    invariant count_from(tallies.totals, plan.goal.threshold) == counted + done
+    invariant count_reaching(tallies.totals, plan.goal.threshold) == counted + done
     invariant every later in done..plan.top_ups.size {
       tallies.totals.get(plan.top_ups[later].key)
         == (old tallies.totals).get(plan.top_ups[later].key)
@@ -98,7 +98,7 @@ fn follow_plan<K: Key + Copy + Owned>(edit tallies: Tallies<K>, level: Int, unus
   for done in 0..plan.new_keys {
     invariant plan.goal.missing > 0 or tallies.level() == (old tallies).level()
     invariant if has_enough_keys {
-      count_from(tallies.totals, plan.goal.threshold) == counted + plan.top_ups.size + done
+      count_reaching(tallies.totals, plan.goal.threshold) == counted + plan.top_ups.size + done
     }
 
     invariant if has_enough_keys {
@@ -111,7 +111,7 @@ fn follow_plan<K: Key + Copy + Owned>(edit tallies: Tallies<K>, level: Int, unus
   // Just `level` keys have reached its threshold, which is too few for a higher level.
   prove if has_enough_keys and plan.goal.missing > 0 { tallies.level() == level } by {
     prove counted == count_toward(tallies.scale, (old tallies.totals).values(), level)
-    prove count_from(tallies.totals, plan.goal.threshold)
+    prove count_reaching(tallies.totals, plan.goal.threshold)
       == count_toward(tallies.scale, tallies.totals.values(), level)
     just_enough_make_the_level(tallies.scale, tallies.totals.values(), level, tallies.level())
   }

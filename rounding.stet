@@ -97,15 +97,15 @@ spec fn place(rank: Int, precision: Positive) -> Int {
 
 // The round ranks of an Int have places below 64 * precision. Those past the next level's are at
 // least 2, which leaves places 0 and 1 for the next level and the top one.
-pub proof fn few_counters(counts: Map<Int, Int>, level: Int, top: Int, precision: Positive) {
+pub proof fn few_counters(counters: Map<Int, Int>, level: Int, top: Int, precision: Positive) {
   require level >= 0,
-    every rank, _ in counts {
+    every rank, _ in counters {
       rank > level and (rank == level + 1 or rank == top or is_round(rank, precision))
     }
 
-  claim counts.size <= 64 * precision
+  claim counters.size <= 64 * precision
 
-  ranks = counts.keys()
+  ranks = counters.keys()
   prove every rank in ranks { place(rank, precision) < 64 * precision } by {
     places_are_few(rank, 62, precision)
   }

@@ -1,8 +1,7 @@
 // The exact level of a stream of finished scores, such as the miles of each day's ride.
 
 import ./levels {
-  Finished, Goal, count_by, count_toward, goal_after, is_goal, is_goal_for, is_level, reaches,
-  scores_of,
+  Finished, Goal, count_by, count_toward, goal_after, is_goal_for, is_level, reaches, scores_of,
 }
 import ./scale { DifferentScales, Positive, Scale }
 import ./select { nth_lowest }
@@ -111,7 +110,7 @@ pub fn Scores.reached_at(self) -> Moment? {
 // Returns what the next level requires, or none at the top of the scale. A finished score can't be
 // raised, so the cheapest way there is `missing` new scores of exactly `threshold`.
 pub fn Scores.next(self) -> Goal? {
-  claim is_goal(@scale, @seen, @level(), result)
+  claim is_goal_for(@scale, @seen, @level() + 1, result)
 
   goal_after(@scale, @pool.level, @pool.above.size)
 }
@@ -150,11 +149,13 @@ type Pool {
   claim is_heap(@above.items(), ranks_lower) and is_heap(@tied.items(), is_later)
   claim every kept in @above.items() { kept.rank > @level }
 
-spec fn count_from(scores: [Kept], rank: Int) -> Int { scores.count(kept => kept.rank >= rank) }
+// How many of the scores have this rank or a higher one.
+spec fn count_ranked(scores: [Kept], rank: Int) -> Int { scores.count(kept => kept.rank >= rank) }
 
-spec fn Pool.at_least(self, rank: Int) -> Int { count_from(@above.items(), rank) }
+spec fn Pool.at_least(self, rank: Int) -> Int { count_ranked(@above.items(), rank) }
 
-spec fn count_from_by(scores: [Kept], rank: Int, date: Moment) -> Int {
+// How many of those were finished by a date.
+spec fn count_ranked_by(scores: [Kept], rank: Int, date: Moment) -> Int {
   scores.count(kept => kept.rank >= rank and kept.at <= date)
 }
 
@@ -162,7 +163,7 @@ spec fn count_until(times: [Moment], date: Moment) -> Int { times.count(at => at
 
 // How many of the scores that it holds have at least this rank, and were finished by a date.
 spec fn Pool.held_by(self, rank: Int, date: Moment) -> Int {
-  count_from_by(@above.items(), rank, date)
+  count_ranked_by(@above.items(), rank, date)
     + if rank <= @level { count_until(@tied.items(), date) } else { 0 }
 }
 
@@ -230,7 +231,7 @@ fn Pool.merge(edit self, other: Pool) {
     invariant every higher: Positive {
       if higher > @level {
         @at_least(higher)
-          == (old self).at_least(higher) + count_from(other.above.items()[..done], higher)
+          == (old self).at_least(higher) + count_ranked(other.above.items()[..done], higher)
       }
     }
 
@@ -240,7 +241,7 @@ fn Pool.merge(edit self, other: Pool) {
           rank,
           date,
           (old self).held_by(rank, date)
-            + count_from_by(other.above.items()[..done], rank, date)
+            + count_ranked_by(other.above.items()[..done], rank, date)
             + if rank <= other.level { count_until(other.tied.items(), date) } else { 0 },
         )
       }
@@ -269,8 +270,8 @@ fn Pool.rise_to(edit self, level: Int) {
     invariant every higher: Positive {
       every date: Moment {
         if higher > level {
-          count_from_by(@above.items(), higher, date)
-            == count_from_by((old @above).items(), higher, date)
+          count_ranked_by(@above.items(), higher, date)
+            == count_ranked_by((old @above).items(), higher, date)
         }
       }
     }
@@ -278,8 +279,8 @@ fn Pool.rise_to(edit self, level: Int) {
     invariant every date: Moment {
       count_until(@tied.items(), date) == min(
         level,
-        count_from_by((old @above).items(), level, date)
-          - count_from_by(@above.items(), level, date),
+        count_ranked_by((old @above).items(), level, date)
+          - count_ranked_by(@above.items(), level, date),
       )
     }
 

@@ -39,10 +39,10 @@ pub fn highest<K: Key + Copy + Owned>(
 
   claim result.size == count and are_highest(result, totals)
   claim every threshold: Int {
-    count_from(result, threshold) == min(count, count_from(totals, threshold))
+    count_reaching(result, threshold) == min(count, count_reaching(totals, threshold))
   }
 
-  claim every key, total in totals { result.has(key) or count_from(totals, total) > count }
+  claim every key, total in totals { result.has(key) or count_reaching(totals, total) > count }
 
   cutoff = nth_lowest(totals.values(), totals.size - 1 - count)
 
@@ -64,7 +64,7 @@ pub fn highest<K: Key + Copy + Owned>(
 
     invariant every threshold: Int {
       if threshold > cutoff {
-        count_from(kept, threshold)
+        count_reaching(kept, threshold)
           == totals.values()[..position].count(total => total >= threshold)
       }
     }
@@ -91,6 +91,7 @@ pub spec fn are_highest<K: Key>(kept: Map<K, Int>, totals: Map<K, Int>) -> Bool 
   }
 }
 
-pub spec fn count_from<K: Key>(totals: Map<K, Int>, threshold: Int) -> Int {
+// How many of the totals have reached a threshold.
+pub spec fn count_reaching<K: Key>(totals: Map<K, Int>, threshold: Int) -> Int {
   totals.values().count(total => total >= threshold)
 }

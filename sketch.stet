@@ -61,10 +61,10 @@ pub type Sketch {
   }
 
   // Apart from those for the next level and the top one, each counter is for a rounded rank.
-  claim every rank, _ in @ladder.counts {
+  claim every rank, _ in @ladder.counters {
     rank == @ladder.level + 1 or rank == @top_rank or is_round(rank, @precision)
   }
-  claim @ladder.counts.size <= 64 * @precision
+  claim @ladder.counters.size <= 64 * @precision
 
   claim @seen == scores_of(@history) and @dates.times == times_of(@history)
   claim @dates.level == @ladder.level
@@ -137,7 +137,7 @@ pub fn Sketch.add(edit self, score: Int, at: Moment) {
     @ladder.lift(0, max(kept, @ladder.level + 1))
   }
 
-  proof few_counters(@ladder.counts, @ladder.level, @top_rank, @precision)
+  proof few_counters(@ladder.counters, @ladder.level, @top_rank, @precision)
   @dates.record(@ladder.level, at)
   @seen = proof_only(@seen + [score])
   @history = proof_only(@history + [Finished { score, at }])
@@ -166,7 +166,7 @@ pub fn Sketch.merge(edit self, other: Sketch)
   if @scale != other.scale { fail DifferentScales {} }
   if @precision != other.precision { fail DifferentPrecisions {} }
   @ladder.merge(other.ladder)
-  proof few_counters(@ladder.counts, @ladder.level, @top_rank, @precision)
+  proof few_counters(@ladder.counters, @ladder.level, @top_rank, @precision)
   @dates.merge(other.dates, @ladder.level)
   @seen = proof_only(@seen + other.seen)
   @history = proof_only(@history + other.history)
@@ -265,5 +265,5 @@ pub fn Sketch.goal_for(self, level: Int) -> Goal? {
   higher = try @scale.threshold(rank)
   proof round_ranks_stay(rank, @precision)
   proof rounding_keeps_order(rank, @scale.rank(higher), @precision)
-  Goal { level, threshold: higher, missing: level - @ladder.count_from(level) }
+  Goal { level, threshold: higher, missing: level - @ladder.count_at_least(level) }
 }

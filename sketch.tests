@@ -12,7 +12,7 @@ test "a sketch holds few counters, whatever the size of its scores" {
   if each(false, true) { sketch.add(Int.max_value(), Moment.epoch()) }
   for bits in 1..63 {
     add_band(edit sketch, bits)
-    expect sketch.ladder.counts.size <= 64 * precision
+    expect sketch.ladder.counters.size <= 64 * precision
   }
 }
 
@@ -22,8 +22,8 @@ test "a merge of sketches holds few counters" {
   for bits in reverse 1..63 {
     var part = Sketch.new(precision: precision)
     add_band(edit part, bits)
-    expect part.ladder.counts.size <= precision + 1
+    expect part.ladder.counters.size <= precision + 1
     whole.merge(part)
-    expect whole.ladder.counts.size <= 64 * precision
+    expect whole.ladder.counters.size <= 64 * precision
   }
 }

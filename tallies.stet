@@ -11,11 +11,11 @@ import ./increments {
 import ./ladder { Ladder }
 import ./latest { Latest }
 import ./levels {
-  Goal, Overflow, count_toward, goal_after, has_done, is_goal, is_goal_for, is_level, reaches,
+  Goal, Overflow, count_toward, goal_after, has_done, is_goal_for, is_level, reaches,
 }
 import ./plans { Plan, can_grow_into, cheapest, meets_its_goal }
 import ./scale { DifferentScales, Positive, Scale }
-import ./select { count_from }
+import ./select { count_reaching }
 import ./totals { NegativeIncrement, credit, credit_all, crosses, goal_of, is_counted }
 
 // Keeps a total for every key, since any of them may yet grow to matter. It keeps every increment
@@ -87,8 +87,9 @@ pub fn Tallies.add(edit self, key: K, amount: Int, at: Moment)
 
   claim every threshold: Int {
     if succeeds {
-      count_from(@totals, threshold)
-        == count_from(old @totals, threshold) + Int(crosses(old @totals, key, amount, threshold))
+      count_reaching(@totals, threshold)
+        == count_reaching(old @totals, threshold)
+          + Int(crosses(old @totals, key, amount, threshold))
     }
   }
 
@@ -297,7 +298,7 @@ fn date_by_replay<K: Key + Copy + Owned>(
 
 // Returns what the next level requires, or none at the top of the scale.
 pub fn Tallies.next(self) -> Goal? {
-  claim is_goal(@scale, @totals.values(), @level(), result)
+  claim is_goal_for(@scale, @totals.values(), @level() + 1, result)
 
   goal_after(@scale, @ladder.level, @ladder.ahead)
 }

@@ -42,7 +42,7 @@ proof fn growth_costs_the_price<K: Key>(
   require can_grow_into(totals, closed, later), 0 <= price <= max(threshold, 0)
 
   claim later.values().sum() - totals.values().sum()
-    >= price * count_from(later, threshold)
+    >= price * count_reaching(later, threshold)
       - totals.entry_list().sum(entry => saving(entry, closed, threshold, price))
 
   rising_sum(totals.entry_list(), closed, later.entry_list(), threshold, price)
