@@ -6,6 +6,7 @@ pub module
 import ./closings
 import ./keyed_sketch
 import ./levels
+import ./overflow
 import ./plans
 import ./scale
 import ./scores
@@ -36,4 +37,4 @@ pub type DifferentScales = scale.DifferentScales
 pub type DifferentPrecisions = sketch.DifferentPrecisions
 pub type NegativeIncrement = totals.NegativeIncrement
 pub type TooLate = closings.TooLate
-pub type Overflow = levels.Overflow
+pub type Overflow = overflow.Overflow

@@ -3,9 +3,9 @@
 
 import ./dates { is_latest }
 import ./ladder { Ladder }
-import ./levels { count_toward, higher_totals_count_as_many, reaches }
+import ./levels { count_toward, reaches }
 import ./scale { Positive, Scale }
-import ./totals { is_counted, is_sum }
+import ./totals { higher_totals_count_as_many, is_counted, is_sum }
 
 pub data Increment<K: Key> { key: K, amount: Int, at: Moment }
 

@@ -4,6 +4,7 @@
 
 import random { Rng }
 import ./dates { Dates, is_dated_by_add, is_dated_by_merge }
+import ./highest { are_highest, highest }
 import ./increments {
   Increment, few_keys_make_few_totals, forgetting_shows, has_few_keys, has_true_totals,
   is_reached_by, is_within, no_history_leaves_no_totals, reached_by_the_latest, stays_reached,
@@ -11,13 +12,13 @@ import ./increments {
   truly_reaches,
 }
 import ./ladder { Ladder }
-import ./levels {
-  Goal, Overflow, count_toward, goal_after, has_done, higher_totals_count_as_many, is_goal_for,
-  is_level,
-}
+import ./levels { Goal, count_toward, goal_after, has_done, is_goal_for, is_level }
+import ./overflow { Overflow }
 import ./scale { DifferentScales, Positive, Scale }
-import ./select { are_highest, count_reaching, highest }
-import ./totals { NegativeIncrement, credit, credit_all, crosses, goal_of, is_counted }
+import ./totals {
+  NegativeIncrement, count_reaching, credit, credit_all, crosses, goal_of,
+  higher_totals_count_as_many, is_counted,
+}
 
 // Keeps at most `capacity` keys, or twice its level if that's more. It's exact until it has seen
 // more keys than that.

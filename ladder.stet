@@ -1,7 +1,7 @@
 // A level that's kept up to date as items rise in rank. It only counts the items at each rank above
 // the level, so a change takes constant time.
 
-import ./levels { Overflow }
+import ./overflow { Overflow }
 import ./scale { Positive }
 
 pub type Ladder {

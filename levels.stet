@@ -1,16 +1,9 @@
 // What a level is, and what it takes to reach one. Every tracker shares these.
 
-import ./dates { is_latest }
 import ./scale { Positive, Scale }
 
 // To reach `level`, `missing` more items each have to reach `threshold`.
 pub data Goal { level: Int, threshold: Int, missing: Int }
-
-pub data Overflow {}
-
-pub Overflow is Shown {
-  fn text(self) -> Text { "a total would be too large for an Int" }
-}
 
 // Returns the goal after the level `reached`, when `ahead` items already count toward it.
 internal fn goal_after(scale: Scale, reached: Int, ahead: Int) -> Goal? {
@@ -61,45 +54,4 @@ pub spec fn has_done(goal: Goal, more: Int, reached: Int, next: Goal?) -> Bool {
       and rest.threshold == goal.threshold
       and rest.missing == goal.missing - more
   }
-}
-
-// A finished score, in the history that only proofs have.
-pub spec data Finished { score: Int, at: Moment }
-
-pub spec fn scores_of(history: [Finished]) -> [Int] { history.map(finished => finished.score) }
-
-pub spec fn times_of(history: [Finished]) -> [Moment] { history.map(finished => finished.at) }
-
-// How many of the scores that were finished by a date count toward a level.
-pub spec fn count_by(scale: Scale, history: [Finished], level: Int, date: Moment) -> Int {
-  history.count(finished => finished.at <= date and scale.meets(finished.score, level))
-}
-
-// A level that has been reached at all had been reached by the latest time.
-pub proof fn reached_by_the_latest(scale: Scale, history: [Finished], level: Int, date: Moment?) {
-  require reaches(scale, scores_of(history), level)
-
-  claim if is_latest(times_of(history), date) and date is some(latest) {
-    count_by(scale, history, level, latest) >= level
-  }
-}
-
-// Whether `larger` has every key of `smaller`, with a total that's at least as high.
-pub spec fn covers<K: Key>(larger: Map<K, Int>, smaller: Map<K, Int>) -> Bool {
-  every key, total in smaller { larger.get(key) is some(more) and more >= total }
-}
-
-pub proof fn higher_totals_count_as_many<K: Key>(
-  scale: Scale,
-  larger: Map<K, Int>,
-  smaller: Map<K, Int>,
-  level: Int,
-) {
-  require covers(larger, smaller)
-
-  claim count_toward(scale, larger.values(), level) >= count_toward(scale, smaller.values(), level)
-
-  few = smaller.entry_list().filter(entry => scale.meets(entry.value, level))
-  many = larger.entry_list().filter(entry => scale.meets(entry.value, level))
-  pigeonhole(few, entry => entry.key, many.map(entry => entry.key))
 }

@@ -2,8 +2,9 @@
 
 part proofs/plans
 
-import ./levels { Goal, covers }
-import ./select { count_reaching, nth_lowest }
+import ./levels { Goal }
+import ./select { nth_lowest }
+import ./totals { count_reaching, covers }
 
 pub data TopUp<K: Owned> { key: K, amount: Int }
 

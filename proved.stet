@@ -3,12 +3,12 @@
 import time { Date }
 import ./closings { TooLate }
 import ./keyed_sketch { KeyedSketch }
-import ./levels { Goal, Overflow, count_toward, is_goal_for, is_level, reaches }
+import ./levels { Goal, count_toward, is_goal_for, is_level, reaches }
+import ./overflow { Overflow }
 import ./scale { Positive, Scale }
-import ./select { count_reaching }
 import ./sketch { Sketch }
 import ./tallies { Tallies }
-import ./totals { NegativeIncrement }
+import ./totals { NegativeIncrement, count_reaching }
 
 // The trackers' claims define a level by counting. This says that a full sort gives the same one:
 // with the best score first, the level is the last place whose score meets that place's threshold.

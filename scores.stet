@@ -1,8 +1,7 @@
 // The exact level of a stream of finished scores, such as the miles of each day's ride.
 
-import ./levels {
-  Finished, Goal, count_by, count_toward, goal_after, is_goal_for, is_level, reaches, scores_of,
-}
+import ./finished { Finished, count_by, scores_of }
+import ./levels { Goal, count_toward, goal_after, is_goal_for, is_level, reaches }
 import ./scale { DifferentScales, Positive, Scale }
 import ./select { nth_lowest }
 

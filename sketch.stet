@@ -3,11 +3,10 @@
 // rank is left as it is, or the levels just below it would have no rank that counts toward them.
 
 import ./dates { Dates, is_dated_by_add, is_dated_by_merge }
+import ./finished { Finished, count_by, finish_times, scores_of, scores_reach_by_the_latest }
 import ./ladder { Ladder }
-import ./levels {
-  Finished, Goal, Overflow, count_by, count_toward, goal_after, has_done, is_level,
-  reached_by_the_latest, reaches, scores_of, times_of,
-}
+import ./levels { Goal, count_toward, goal_after, has_done, is_level, reaches }
+import ./overflow { Overflow }
 import ./rounding {
   few_counters, is_round, round_down, round_ranks_stay, round_up, rounded, rounding_keeps_order,
 }
@@ -66,7 +65,7 @@ pub type Sketch {
   }
   claim @ladder.counters.size <= 64 * @precision
 
-  claim @seen == scores_of(@history) and @dates.times == times_of(@history)
+  claim @seen == scores_of(@history) and @dates.times == finish_times(@history)
   claim @dates.level == @ladder.level
   claim if @dates.reached_at is some(date) {
     count_by(@scale, @history, @ladder.level, date) >= @ladder.level
@@ -141,7 +140,7 @@ pub fn Sketch.add(edit self, score: Int, at: Moment) {
   @dates.record(@ladder.level, at)
   @seen = proof_only(@seen + [score])
   @history = proof_only(@history + [Finished { score, at }])
-  proof reached_by_the_latest(@scale, @history, @ladder.level, @dates.reached_at)
+  proof scores_reach_by_the_latest(@scale, @history, @ladder.level, @dates.reached_at)
 }
 
 // Adds all the scores that `other` has seen, with no further loss of precision. It can only
@@ -170,7 +169,7 @@ pub fn Sketch.merge(edit self, other: Sketch)
   @dates.merge(other.dates, @ladder.level)
   @seen = proof_only(@seen + other.seen)
   @history = proof_only(@history + other.history)
-  proof reached_by_the_latest(@scale, @history, @ladder.level, @dates.reached_at)
+  proof scores_reach_by_the_latest(@scale, @history, @ladder.level, @dates.reached_at)
 }
 
 pub fn Sketch.level(self) -> Int {

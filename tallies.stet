@@ -10,13 +10,13 @@ import ./increments {
 }
 import ./ladder { Ladder }
 import ./latest { Latest }
-import ./levels {
-  Goal, Overflow, count_toward, goal_after, has_done, is_goal_for, is_level, reaches,
-}
+import ./levels { Goal, goal_after, has_done, is_goal_for, is_level, reaches }
+import ./overflow { Overflow }
 import ./plans { Plan, can_grow_into, cheapest, meets_its_goal }
 import ./scale { DifferentScales, Positive, Scale }
-import ./select { count_reaching }
-import ./totals { NegativeIncrement, credit, credit_all, crosses, goal_of, is_counted }
+import ./totals {
+  NegativeIncrement, count_reaching, credit, credit_all, crosses, goal_of, is_counted,
+}
 
 // Keeps a total for every key, since any of them may yet grow to matter. It keeps every increment
 // too, since any of them may turn out to date the level once older ones arrive.

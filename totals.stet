@@ -1,9 +1,8 @@
 // A total for each key, with the ladder that counts them. Both keyed trackers keep these.
 
 import ./ladder { Ladder }
-import ./levels {
-  Goal, Overflow, count_toward, goal_after, has_done, higher_totals_count_as_many, reaches,
-}
+import ./levels { Goal, count_toward, goal_after, has_done, reaches }
+import ./overflow { Overflow }
 import ./scale { Positive, Scale }
 
 // An increment can't be negative, since a level never falls.
@@ -22,6 +21,31 @@ pub spec fn is_counted<K: Key>(scale: Scale, totals: Map<K, Int>, ladder: Ladder
         ladder.at_least(higher) == count_toward(scale, totals.values(), higher)
       }
     }
+}
+
+// How many of the totals have reached a threshold.
+pub spec fn count_reaching<K: Key>(totals: Map<K, Int>, threshold: Int) -> Int {
+  totals.values().count(total => total >= threshold)
+}
+
+// Whether `larger` has every key of `smaller`, with a total that's at least as high.
+pub spec fn covers<K: Key>(larger: Map<K, Int>, smaller: Map<K, Int>) -> Bool {
+  every key, total in smaller { larger.get(key) is some(more) and more >= total }
+}
+
+pub proof fn higher_totals_count_as_many<K: Key>(
+  scale: Scale,
+  larger: Map<K, Int>,
+  smaller: Map<K, Int>,
+  level: Int,
+) {
+  require covers(larger, smaller)
+
+  claim count_toward(scale, larger.values(), level) >= count_toward(scale, smaller.values(), level)
+
+  few = smaller.entry_list().filter(entry => scale.meets(entry.value, level))
+  many = larger.entry_list().filter(entry => scale.meets(entry.value, level))
+  pigeonhole(few, entry => entry.key, many.map(entry => entry.key))
 }
 
 // Returns what the totals lack for any level, or none below level 1 or past the top of the scale.
