@@ -2,17 +2,18 @@
 // the half with the lowest totals. A key that comes back starts again from 0, so no total is ever
 // too high, and nor is the level.
 
+part proofs/keyed_sketch
+
 import random { Rng }
-import ./dates { Dates, is_dated_by_add, is_dated_by_merge }
+import ./dates { Dates, is_dated_by_add, is_dated_by_merge, is_latest }
 import ./highest { are_highest, highest }
 import ./increments {
-  Increment, few_keys_make_few_totals, forgetting_shows, has_few_keys, has_true_totals,
-  is_reached_by, is_within, no_history_leaves_no_totals, reached_by_the_latest, stays_reached,
-  times_of, totals_follow_an_increment, true_total, true_totals_add_up, true_totals_reach_as_far,
-  truly_reaches,
+  Increment, has_few_keys, has_true_totals, is_reached_by, is_within, more_reach_as_far,
+  no_history_leaves_no_totals, times_of, totals_follow_an_increment, true_total, true_totals_add_up,
+  true_totals_reach_as_far, truly_reaches, until,
 }
 import ./ladder { Ladder }
-import ./levels { Goal, count_toward, goal_after, has_done, is_goal_for, is_level }
+import ./levels { Goal, count_toward, goal_after, has_done, is_goal_for, is_level, reaches }
 import ./overflow { Overflow }
 import ./scale { DifferentScales, Positive, Scale }
 import ./totals {
@@ -353,9 +354,4 @@ fn keep_highest<K: Key + Copy + Owned>(
   proof counts_from_its_threshold(scale, totals, ladder.level + 1)
 
   totals = kept
-}
-
-proof fn counts_from_its_threshold<K: Key>(scale: Scale, totals: Map<K, Int>, level: Int) {
-  claim count_toward(scale, totals.values(), level)
-    == if scale.exact_threshold(level) is some(bar) { count_reaching(totals, bar) } else { 0 }
 }

@@ -1,16 +1,18 @@
 // The exact level of scores that grow by increments, such as the citations of each paper.
 
+part proofs/tallies
+
 import ./closings {
   TooLate, close_all, close_by, earlier, has_increment_after, is_on_time, merged_sides_are_on_time,
 }
 import ./increments {
-  Increment, dated_by_the_one_that_completes_it, has_true_totals, is_first_reached_at, is_within,
-  ladder_is_true, later_ones_keep_the_date, no_history_leaves_no_totals, order_keeps_the_date,
-  totals_follow_an_increment, true_totals_add_up,
+  Increment, has_true_totals, is_first_reached_at, is_within, more_reach_as_far,
+  no_history_leaves_no_totals, totals_follow_an_increment, true_total, true_totals_add_up,
+  true_totals_reach_as_far, truly_reaches, until, was_added,
 }
 import ./ladder { Ladder }
 import ./latest { Latest }
-import ./levels { Goal, goal_after, has_done, is_goal_for, is_level, reaches }
+import ./levels { Goal, count_toward, goal_after, has_done, is_goal_for, is_level, reaches }
 import ./overflow { Overflow }
 import ./plans { Plan, can_grow_into, cheapest, meets_its_goal }
 import ./scale { DifferentScales, Positive, Scale }
