@@ -1,5 +1,7 @@
 // A closed key takes no increment that's later than its closing.
 
+part proofs/closings
+
 import ./increments { Increment }
 
 // The call would leave a key with an increment that's later than its closing. It doesn't hold the
@@ -23,21 +25,6 @@ pub spec fn is_on_time<K: Key>(history: [Increment<K>], closed: Map<K, Moment>) 
 
 pub spec fn earlier(a: Moment?, b: Moment?) -> Moment? {
   if a is some(first) and b is some(second) { min(first, second) } else { a else b }
-}
-
-// Two sides stay on time when they're merged, if each is on time for the closings of both.
-pub proof fn merged_sides_are_on_time<K: Key>(
-  our_history: [Increment<K>],
-  ours: Map<K, Moment>,
-  their_history: [Increment<K>],
-  theirs: Map<K, Moment>,
-  closed: Map<K, Moment>,
-) {
-  require is_on_time(our_history, ours), is_on_time(our_history, theirs)
-  require is_on_time(their_history, ours), is_on_time(their_history, theirs)
-  require every key: K { closed.get(key) == earlier(ours.get(key), theirs.get(key)) }
-
-  claim is_on_time(our_history + their_history, closed)
 }
 
 // Closes a key at a moment, unless it was closed earlier.

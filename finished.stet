@@ -1,6 +1,8 @@
 // The history of a tracker of finished scores, which only proofs have. It says how many scores
 // there truly were by any date.
 
+part proofs/finished
+
 import ./dates { is_latest }
 import ./levels { reaches }
 import ./scale { Scale }
@@ -14,18 +16,4 @@ pub spec fn finish_times(history: [Finished]) -> [Moment] { history.map(finished
 // How many of the scores that were finished by a date count toward a level.
 pub spec fn count_by(scale: Scale, history: [Finished], level: Int, date: Moment) -> Int {
   history.count(finished => finished.at <= date and scale.meets(finished.score, level))
-}
-
-// A level that has been reached at all had been reached by the latest time.
-pub proof fn scores_reach_by_the_latest(
-  scale: Scale,
-  history: [Finished],
-  level: Int,
-  date: Moment?,
-) {
-  require reaches(scale, scores_of(history), level)
-
-  claim if is_latest(finish_times(history), date) and date is some(latest) {
-    count_by(scale, history, level, latest) >= level
-  }
 }

@@ -1,6 +1,8 @@
 // A level that's kept up to date as items rise in rank. It only counts the items at each rank above
 // the level, so a change takes constant time.
 
+part proofs/ladder
+
 import ./overflow { Overflow }
 import ./scale { Positive }
 
@@ -152,10 +154,4 @@ fn highest_level(counters: Map<Int, Int>, start: Int, items: Int) -> Int {
   }
 
   low
-}
-
-// Since fewer items are ahead than the next level needs, no higher level has been reached.
-pub proof fn Ladder.ahead_is_the_most(self) {
-  claim @at_least(@level + 1) == @ahead
-  claim every rank: Positive { 0 <= @at_least(rank) <= @ahead }
 }

@@ -1,5 +1,7 @@
 // A total for each key, with the ladder that counts them. Both keyed trackers keep these.
 
+part proofs/totals
+
 import ./ladder { Ladder }
 import ./levels { Goal, count_toward, goal_after, has_done, reaches }
 import ./overflow { Overflow }
@@ -31,21 +33,6 @@ pub spec fn count_reaching<K: Key>(totals: Map<K, Int>, threshold: Int) -> Int {
 // Whether `larger` has every key of `smaller`, with a total that's at least as high.
 pub spec fn covers<K: Key>(larger: Map<K, Int>, smaller: Map<K, Int>) -> Bool {
   every key, total in smaller { larger.get(key) is some(more) and more >= total }
-}
-
-pub proof fn higher_totals_count_as_many<K: Key>(
-  scale: Scale,
-  larger: Map<K, Int>,
-  smaller: Map<K, Int>,
-  level: Int,
-) {
-  require covers(larger, smaller)
-
-  claim count_toward(scale, larger.values(), level) >= count_toward(scale, smaller.values(), level)
-
-  few = smaller.entry_list().filter(entry => scale.meets(entry.value, level))
-  many = larger.entry_list().filter(entry => scale.meets(entry.value, level))
-  pigeonhole(few, entry => entry.key, many.map(entry => entry.key))
 }
 
 // Returns what the totals lack for any level, or none below level 1 or past the top of the scale.
