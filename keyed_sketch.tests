@@ -7,7 +7,7 @@ test "the keys that are kept stay within the limit, even when totals tie" {
   var sketch = KeyedSketch<Int>.new(Scale.standard(), capacity), rng = random.new(1)
   for _ in 0..3000 {
     sketch.add(rng.below(1000), rng.between(0, largest), Moment.epoch())
-    expect sketch.totals.size <= max(capacity, 2 * sketch.level())
+    expect sketch.kept.totals.size <= max(capacity, 2 * sketch.level())
   }
 }
 
@@ -15,7 +15,7 @@ test "a merge leaves no more keys than the limit" {
   var small = KeyedSketch<Int>.new(capacity: 10), large = KeyedSketch<Int>.new(capacity: 1000)
   for key in 0..1000 { large.add(key, key % 4, Moment.epoch()) }
   small.merge(large)
-  expect small.level() == 3 and small.totals.size <= 10
+  expect small.level() == 3 and small.kept.totals.size <= 10
 }
 
 // Each key has a total of 1, so the level is too low to raise the limit.
@@ -28,12 +28,12 @@ fn sketch_with(capacity: Positive, first_key: Int, keys: Int) -> KeyedSketch<Int
 test "a merge has the capacity of the sketch that's merged into" {
   var large = sketch_with(10, 0, 8), small = sketch_with(2, 100, 2)
   small.merge(large)
-  expect small.capacity == 2 and small.totals.size <= 2
+  expect small.capacity == 2 and small.kept.totals.size <= 2
 
   large.merge(sketch_with(2, 100, 2))
-  expect large.capacity == 10 and large.totals.size == 10
+  expect large.capacity == 10 and large.kept.totals.size == 10
   large.merge(sketch_with(2, 200, 1))
-  expect large.totals.size <= 5
+  expect large.kept.totals.size <= 5
 }
 
 // A copy gets a table of the same size, so this counts the room that's spare too.
@@ -71,9 +71,9 @@ test "keys are kept up to twice the level, if that's more than the capacity" {
     sketch.add(key, if key < 3 { 9 } else { 1 }, Moment.epoch())
   }
 
-  expect sketch.level() == 3 and sketch.totals.size == 6
+  expect sketch.level() == 3 and sketch.kept.totals.size == 6
   sketch.add(6, 1, Moment.epoch())
-  expect sketch.totals.keys().sorted() == [0, 1, 2]
+  expect sketch.kept.totals.keys().sorted() == [0, 1, 2]
 }
 
 // Each time, 11 keys tie for 5 places. If the same lots came up again, or age counted, then the
@@ -83,11 +83,11 @@ test "keys that tie are as likely to stay, wherever they stand" {
   var sketch = sketch_with(10, 0, 5), times_kept = List.filled(11, 0)
   for round in 1..=1100 {
     newcomers = sketch_with(10, 6 * round, 6)
-    tied = sketch.totals.keys() + newcomers.totals.keys()
+    tied = sketch.kept.totals.keys() + newcomers.kept.totals.keys()
     if by_merge {
       sketch.merge(newcomers)
     } else {
-      for key, total in newcomers.totals { sketch.add(key, total, Moment.epoch()) }
+      for key, total in newcomers.kept.totals { sketch.add(key, total, Moment.epoch()) }
     }
 
     for place, key in tied { times_kept[place] += sketch.total(key) }
@@ -100,5 +100,5 @@ test "keys that tie are as likely to stay, wherever they stand" {
 test "the keys that are forgotten are those with the lowest totals" {
   var sketch = KeyedSketch<Int>.new(Scale.linear(100, 1), 8)
   for key in [4, 9, 1, 7, 3, 8, 2, 6, 5] { sketch.add(key, key, Moment.epoch()) }
-  expect sketch.totals.keys().sorted() == [6, 7, 8, 9]
+  expect sketch.kept.totals.keys().sorted() == [6, 7, 8, 9]
 }

@@ -1,35 +1,58 @@
-// Why a keyed sketch overstates nothing when it forgets keys, and why its dates are never early.
+// Why a keyed sketch's date is never early, and its goals are enough for the real totals.
 
 part of keyed_sketch
 
-proof fn few_keys_make_few_totals<K: Key>(history: [Increment<K>], kept: Map<K, Int>, most: Int) {
-  require is_within(kept, history)
+// A level either keeps a date that was safe before the increment, or gets the latest time.
+proof fn an_add_is_dated_safely<K: Key + Copy + Owned>(
+  before: KeyedSketch<K>,
+  added: Increment<K>,
+  kept: KeptTotals<K>,
+  dates: Dates,
+) {
+  require identical(kept.scale, before.kept.scale), kept.history == before.kept.history + [added]
+  require added.amount >= 0, is_dated_by_add(before.dates, dates)
+  require dates.level == kept.ladder.level, dates.times == times_of(kept.history)
 
-  claim if has_few_keys(history, most) { kept.size <= most }
+  claim is_reached_by(kept.scale, kept.history, dates.level, dates.reached_at)
 
-  prove every keys: List<K> {
-    if every increment in history { keys.has(increment.key) } { kept.size <= keys.size }
-  } by {
-    pigeonhole(kept.entry_list(), entry => entry.key, keys)
-  }
+  stays_reached(
+    kept.scale,
+    before.kept.history,
+    [added],
+    before.dates.level,
+    before.dates.reached_at,
+  )
+  reached_by_the_latest(kept.scale, kept.history, kept.totals, dates.level, dates.reached_at)
 }
 
-// Forgetting keys overstates no total, but the totals are no longer the true ones.
-proof fn forgetting_shows<K: Key>(kept: Map<K, Int>, totals: Map<K, Int>, history: [Increment<K>]) {
-  require is_within(totals, history), every key, total in kept { totals.get(key) == total }
+// A level either keeps a date that was safe on one side, or gets the latest time.
+proof fn a_merge_is_dated_safely<K: Key + Copy + Owned>(
+  ours: KeyedSketch<K>,
+  theirs: KeyedSketch<K>,
+  kept: KeptTotals<K>,
+  dates: Dates,
+) {
+  require identical(kept.scale, ours.kept.scale), ours.kept.scale == theirs.kept.scale
+  require kept.history == ours.kept.history + theirs.kept.history
+  require is_dated_by_merge(ours.dates, theirs.dates, dates)
+  require dates.level == kept.ladder.level, dates.times == times_of(kept.history)
 
-  claim is_within(kept, history)
-  claim if kept.size < totals.size { not has_true_totals(kept, history) }
+  claim is_reached_by(kept.scale, kept.history, dates.level, dates.reached_at)
 
-  // True totals would have every key that was added, and so at least as many.
-  if has_true_totals(kept, history) {
-    pigeonhole(totals.entry_list(), entry => entry.key, kept.entry_list().map(entry => entry.key))
+  prove is_reached_by(kept.scale, kept.history, ours.dates.level, ours.dates.reached_at) by {
+    stays_reached(
+      kept.scale, ours.kept.history, theirs.kept.history, ours.dates.level, ours.dates.reached_at,
+    )
   }
-}
 
-proof fn counts_from_its_threshold<K: Key>(scale: Scale, totals: Map<K, Int>, level: Int) {
-  claim count_toward(scale, totals.values(), level)
-    == if scale.exact_threshold(level) is some(bar) { count_reaching(totals, bar) } else { 0 }
+  prove is_reached_by(kept.scale, kept.history, theirs.dates.level, theirs.dates.reached_at) by {
+    stays_reached(
+      theirs.kept.scale, theirs.kept.history, ours.kept.history, theirs.dates.level,
+      theirs.dates.reached_at,
+    )
+  }
+
+  reached_by_the_latest(kept.scale, kept.history, kept.totals, dates.level, dates.reached_at)
 }
 
 // A level that has been reached at all had been reached by the latest time.
@@ -63,5 +86,16 @@ proof fn stays_reached<K: Key>(
 
   if date is some(at) {
     more_reach_as_far(scale, until(history, at), until(more, at), level)
+  }
+}
+
+proof fn true_totals_count_as_many<K: Key + Copy + Owned>(kept: KeptTotals<K>, level: Int) {
+  claim every totals: Map<K, Int> {
+    if has_true_totals(totals, kept.history) {
+      count_toward(kept.scale, totals.values(), level)
+        >= count_toward(kept.scale, kept.totals.values(), level)
+    }
+  } by {
+    higher_totals_count_as_many(kept.scale, totals, kept.totals, level)
   }
 }
