@@ -3,9 +3,10 @@
 
 part proofs/increments
 
-import ./levels { reaches }
-import ./scale { Scale }
-import ./totals { higher_totals_count_as_many, is_sum }
+import ./ladder { Ladder }
+import ./levels { count_toward, reaches }
+import ./scale { Positive, Scale }
+import ./totals { higher_totals_count_as_many, is_counted, is_sum }
 
 pub data Increment<K: Key> { key: K, amount: Int, at: Moment }
 
@@ -59,7 +60,13 @@ pub spec fn truly_reaches<K: Key>(scale: Scale, history: [Increment<K>], level: 
   }
 }
 
-// Whether they had reached it by a date. Level 0 has no date.
+// Whether they reach this level, and no higher one.
+pub spec fn is_true_level<K: Key>(scale: Scale, history: [Increment<K>], reached: Int) -> Bool {
+  reached >= 0
+    and every level: Positive { truly_reaches(scale, history, level) == (level <= reached) }
+}
+
+// Whether they had reached a level by a date. Level 0 has no date.
 pub spec fn is_reached_by<K: Key>(
   scale: Scale,
   history: [Increment<K>],

@@ -6,8 +6,8 @@ part proofs/keyed_sketch
 
 import ./dates { Dates, is_dated_by_add, is_dated_by_merge, is_latest }
 import ./increments {
-  Increment, has_few_keys, has_true_totals, is_reached_by, is_within, more_reach_as_far,
-  no_history_leaves_no_totals, times_of, true_total, true_totals_reach_as_far, truly_reaches, until,
+  Increment, has_few_keys, has_true_totals, is_reached_by, is_within, more_reach_as_far, times_of,
+  true_total, true_totals_reach_as_far, truly_reaches, until,
 }
 import ./kept_totals { KeptTotals }
 import ./levels { Goal, count_toward, goal_after, has_done, is_goal_for, is_level, reaches }

@@ -2,12 +2,6 @@
 
 part of increments
 
-pub proof fn no_history_leaves_no_totals<K: Key>(totals: Map<K, Int>, history: [Increment<K>]) {
-  require is_within(totals, history)
-
-  claim if times_of(history).is_empty() { totals.is_empty() }
-}
-
 pub proof fn totals_follow_an_increment<K: Key>(
   before: Map<K, Int>,
   history: [Increment<K>],
@@ -76,4 +70,32 @@ pub proof fn more_reach_as_far<K: Key>(
   require truly_reaches(scale, history, level), every increment in more { increment.amount >= 0 }
 
   claim truly_reaches(scale, history + more, level) and truly_reaches(scale, more + history, level)
+}
+
+// A ladder that counts the true totals shows which levels they reach.
+pub proof fn ladder_is_true<K: Key>(
+  scale: Scale,
+  history: [Increment<K>],
+  totals: Map<K, Int>,
+  ladder: Ladder,
+) {
+  require is_counted(scale, totals, ladder), is_within(totals, history)
+  require has_true_totals(totals, history)
+
+  claim is_true_level(scale, history, ladder.level)
+
+  prove every level: Positive {
+    reaches(scale, totals.values(), level) == (level <= ladder.level)
+  } by {
+    prove if level <= ladder.level {
+      count_toward(scale, totals.values(), level)
+        >= count_toward(scale, totals.values(), ladder.level)
+    }
+  }
+
+  prove every level: Positive {
+    if level <= ladder.level { truly_reaches(scale, history, level) }
+  } by {
+    true_totals_reach_as_far(scale, history, totals, level)
+  }
 }

@@ -89,6 +89,12 @@ proof fn stays_reached<K: Key>(
   }
 }
 
+proof fn no_history_leaves_no_totals<K: Key>(totals: Map<K, Int>, history: [Increment<K>]) {
+  require is_within(totals, history)
+
+  claim if times_of(history).is_empty() { totals.is_empty() }
+}
+
 proof fn true_totals_count_as_many<K: Key + Copy + Owned>(kept: KeptTotals<K>, level: Int) {
   claim every totals: Map<K, Int> {
     if has_true_totals(totals, kept.history) {

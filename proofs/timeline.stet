@@ -1,36 +1,6 @@
 // Why a tally's date is the true one.
 
-part of tallies
-
-// A ladder that counts the true totals shows which levels they reach.
-proof fn ladder_is_true<K: Key>(
-  scale: Scale,
-  history: [Increment<K>],
-  totals: Map<K, Int>,
-  ladder: Ladder,
-) {
-  require is_counted(scale, totals, ladder), is_within(totals, history)
-  require has_true_totals(totals, history)
-
-  claim every level: Positive {
-    truly_reaches(scale, history, level) == (level <= ladder.level)
-  }
-
-  prove every level: Positive {
-    reaches(scale, totals.values(), level) == (level <= ladder.level)
-  } by {
-    prove if level <= ladder.level {
-      count_toward(scale, totals.values(), level)
-        >= count_toward(scale, totals.values(), ladder.level)
-    }
-  }
-
-  prove every level: Positive {
-    if level <= ladder.level { truly_reaches(scale, history, level) }
-  } by {
-    true_totals_reach_as_far(scale, history, totals, level)
-  }
-}
+part of timeline
 
 // In order of time, the increment that completes a level dates it. `done` is those before it.
 proof fn dated_by_the_one_that_completes_it<K: Key>(
