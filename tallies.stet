@@ -1,14 +1,11 @@
 // The exact level of scores that grow by increments, such as the citations of each paper.
 
-import ./closings {
-  TooLate, close_all, close_by, earlier, has_increment_after, is_on_time, merged_sides_are_on_time,
-}
+import ./closings { Closings, TooLate, earlier, has_increment_after }
 import ./increments {
   Increment, has_true_totals, is_first_reached_at, is_within, ladder_is_true,
   totals_follow_an_increment, true_totals_add_up,
 }
 import ./ladder { Ladder }
-import ./latest { Latest }
 import ./levels { Goal, goal_after, has_done, is_goal_for, is_level, reaches }
 import ./overflow { Overflow }
 import ./plans { Plan, can_grow_into, cheapest, meets_its_goal }
@@ -26,33 +23,26 @@ pub type Tallies<K: Key + Copy + Owned> {
   ladder: Ladder,
   // Every increment, for the level's date.
   timeline: Timeline<K>,
-  // When each closed key was closed. It needn't be among the totals.
-  closed: Map<K, Moment>,
-  latest: Latest,
+  // The closed keys, and what it takes to refuse a call as too late.
+  closings: Closings<K>,
 }
   claim is_counted(@scale, @totals, @ladder)
   claim is_within(@totals, @timeline.history) and has_true_totals(@totals, @timeline.history)
   claim identical(@timeline.scale, @scale) and @timeline.level == @ladder.level
-  claim is_on_time(@timeline.history, @closed)
-  claim @latest.times.size <= @totals.size and every key: K {
-    every at: Moment {
-      @latest.is_after(@totals.position(key), at) == has_increment_after(@timeline.history, key, at)
-    }
-  }
+  claim @closings.history == @timeline.history and @closings.follows(@totals)
 
 pub fn Tallies.new(scale: Scale = Scale.standard()) -> Tallies<K> {
   claim result.totals.is_empty()
     and result.timeline.history.is_empty()
     and identical(result.scale, scale)
-  claim result.closed.is_empty()
+  claim result.closings.closed.is_empty()
 
   Tallies {
     scale,
     totals: Map(),
     ladder: Ladder.new(),
     timeline: Timeline<K>.new(scale),
-    closed: Map(),
-    latest: Latest.new(),
+    closings: Closings<K>.new(),
   }
 }
 
@@ -86,16 +76,16 @@ pub fn Tallies.add(edit self, key: K, amount: Int, at: Moment)
     @timeline.history == old @timeline.history + [Increment { key, amount, at }]
   }
 
-  claim identical(@closed, old @closed)
+  claim identical(@closings.closed, old @closings.closed)
 
   if amount < 0 { fail NegativeIncrement { amount } }
-  if @closed.get(key) is some(closing) and at > closing { fail TooLate {} }
+  @closings.check_add(key, at)
   position = credit(@scale, edit @totals, edit @ladder, key, amount)
-  @latest.record(position, at)
-  spec added = Increment { key, amount, at }
+  added = Increment { key, amount, at }
   proof totals_follow_an_increment(old @totals, @timeline.history, added, @totals)
   proof ladder_is_true(@scale, @timeline.history + [added], @totals, @ladder)
-  @timeline.record(Increment { key, amount, at }, @ladder.level)
+  @closings.record(position, added)
+  @timeline.record(added, @ladder.level)
 }
 
 // Closes a key at the time `at`, unless it was closed earlier. From then on no plan tops it up, and
@@ -113,53 +103,32 @@ pub fn Tallies.close(edit self, key: K, at: Moment) fails TooLate {
   }
 
   // Levels, totals, goals and dates come from the other fields.
-  claim identical(self, Tallies<K> { ..old self, closed: @closed })
+  claim identical(self, Tallies<K> { ..old self, closings: @closings })
 
-  if @is_late(key, at) { fail TooLate {} }
-  close_by(edit @closed, key, at)
+  @closings.close(@totals, key, at)
 }
 
 // Returns when a key was closed, or none if it hasn't been.
-pub fn Tallies.closed_at(self, key: K) -> Moment? { @closed.get(key) }
-
-// Whether a key has an increment that's later than a closing.
-fn Tallies.is_late(self, key: K, closing: Moment) -> Bool {
-  claim result == has_increment_after(@timeline.history, key, closing)
-
-  @latest.is_after(@totals.position(key), closing)
-}
+pub fn Tallies.closed_at(self, key: K) -> Moment? { @closings.closed.get(key) }
 
 // Returns a key that makes it too late to merge `other`, or none if there isn't one. That's a key
 // which one side has closed, and to which the other side has a later increment.
 pub fn Tallies.late_key(self, other: Tallies<K>) -> K? {
-  claim (result is none)
-    == (is_on_time(@timeline.history, other.closed) and is_on_time(other.timeline.history, @closed))
+  claim (result is none) == @closings.can_merge(other.closings)
   claim if result is some(key) {
     (other.closed_at(key) is some(theirs) and has_increment_after(@timeline.history, key, theirs))
       or (@closed_at(key) is some(ours) and has_increment_after(other.timeline.history, key, ours))
   }
 
-  // Both loops go through the keys of `other`, so that a small merge into a large tally is quick.
-  for key, closing in other.closed {
-    if @is_late(key, closing) { return key }
-  }
-
-  for key, _ in other.totals {
-    if @closed.get(key) is some(closing) and other.is_late(key, closing) { return key }
-  }
-
-  none
+  @closings.late_key(@totals, other.closings, other.totals)
 }
 
 // Adds all of `other`'s increments and closings, each to the same key here. It takes time and
 // memory in proportion to how many there are, so merge the smaller tracker into the larger.
 pub fn Tallies.merge(edit self, other: Tallies<K>) fails DifferentScales | TooLate | Overflow {
-  spec is_late = not (is_on_time(old @timeline.history, other.closed)
-    and is_on_time(other.timeline.history, old @closed))
-
   claim fails
     == (old @scale != other.scale
-      or is_late
+      or not (old @closings).can_merge(other.closings)
       or any key, amount in other.totals { (old self).total(key) + amount > Int.max_value() })
   claim if fails { identical(self, old self) }
   claim if succeeds {
@@ -182,28 +151,12 @@ pub fn Tallies.merge(edit self, other: Tallies<K>) fails DifferentScales | TooLa
   }
 
   if @scale != other.scale { fail DifferentScales {} }
-  if @late_key(other) is not none { fail TooLate {} }
-
+  @closings.check_merge(@totals, other.closings, other.totals)
   credit_all(@scale, edit @totals, edit @ladder, other.totals)
-  @latest.merge(@totals, other.latest, other.totals)
-  close_all(edit @closed, other.closed)
-
-  // The prover finds this by itself for simple keys, but an importer's release needs it for a Date.
-  proof merged_sides_are_on_time(
-    @timeline.history,
-    old @closed,
-    other.timeline.history,
-    other.closed,
-    @closed,
-  )
-  proof true_totals_add_up(
-    old @totals,
-    @timeline.history,
-    other.totals,
-    other.timeline.history,
-    @totals,
-  )
-  proof ladder_is_true(@scale, @timeline.history + other.timeline.history, @totals, @ladder)
+  spec (ours, theirs) = (@timeline.history, other.timeline.history)
+  proof true_totals_add_up(old @totals, ours, other.totals, theirs, @totals)
+  proof ladder_is_true(@scale, ours + theirs, @totals, @ladder)
+  @closings.merge(@totals, other.closings, other.totals)
   @timeline.merge(other.timeline, @ladder.level)
 }
 
@@ -261,7 +214,7 @@ pub fn Tallies.cheapest_plan(self) -> Plan<K>? {
 // leaves closed keys as they are, and looks at every key.
 pub fn Tallies.cheapest_plan_for(self, level: Int) -> Plan<K>? {
   claim if result is some(plan) {
-    @goal_for(level) == plan.goal and meets_its_goal(plan, @totals, @closed)
+    @goal_for(level) == plan.goal and meets_its_goal(plan, @totals, @closings.closed)
   } else {
     @goal_for(level) is none
   }
@@ -269,12 +222,13 @@ pub fn Tallies.cheapest_plan_for(self, level: Int) -> Plan<K>? {
   // However else the open keys grow to that level, at least as much is added to them.
   claim if result is some(plan) {
     every later: Map<K, Int> {
-      if can_grow_into(@totals, @closed, later) and reaches(@scale, later.values(), level) {
+      if can_grow_into(@totals, @closings.closed, later)
+          and reaches(@scale, later.values(), level) {
         later.values().sum() - @totals.values().sum() >= plan.cost
       }
     }
   }
 
   goal = try @goal_for(level)
-  cheapest(@totals, @closed, goal)
+  cheapest(@totals, @closings.closed, goal)
 }

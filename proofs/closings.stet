@@ -3,7 +3,7 @@
 part of closings
 
 // Two sides stay on time when they're merged, if each is on time for the closings of both.
-pub proof fn merged_sides_are_on_time<K: Key>(
+proof fn merged_sides_are_on_time<K: Key>(
   our_history: [Increment<K>],
   ours: Map<K, Moment>,
   their_history: [Increment<K>],
