@@ -41,7 +41,7 @@ pub fn Tallies.new(scale: Scale = Scale.standard()) -> Tallies<K> {
     scale,
     totals: Map(),
     ladder: Ladder.new(),
-    timeline: Timeline<K>.new(scale),
+    timeline: Timeline<K>.new(proof_only(scale)),
     closings: Closings<K>.new(),
   }
 }
@@ -183,7 +183,7 @@ pub fn Tallies.reached_at(self) -> Moment? {
     any increment in @timeline.history { increment.at == date }
   }
 
-  @timeline.reached_at()
+  @timeline.reached_at(@scale)
 }
 
 // Returns what the next level requires, or none at the top of the scale.

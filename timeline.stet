@@ -13,7 +13,8 @@ import ./totals { credit, is_counted }
 // It keeps every increment, since any of them may turn out to date the level once older ones
 // arrive.
 pub type Timeline<K: Key + Copy + Owned> {
-  pub readonly scale: Scale,
+  // The tally's scale. Only proofs have this copy.
+  pub readonly scale: ProofOnly<Scale>,
   // Every increment that was accepted or merged in.
   pub readonly history: List<Increment<K>>,
   // The level that they reach, as the tally gave it.
@@ -36,7 +37,7 @@ pub type Timeline<K: Key + Copy + Owned> {
       and any increment in @history { increment.at == date }
   }
 
-pub fn Timeline.new(scale: Scale) -> Timeline<K> {
+pub fn Timeline.new(scale: ProofOnly<Scale>) -> Timeline<K> {
   claim identical(result.scale, scale) and result.history.is_empty() and result.level == 0
 
   proof ladder_is_true(scale, List<Increment<K>>(), Map<K, Int>(), Ladder.new())
@@ -89,7 +90,9 @@ pub fn Timeline.merge(edit self, other: Timeline<K>, level: Int) {
 }
 
 // Returns the level's date, or none at level 0.
-pub fn Timeline.reached_at(self) -> Moment? {
+pub fn Timeline.reached_at(self, scale: Scale) -> Moment? {
+  proved require identical(scale, @scale)
+
   claim (result is none) == (@level == 0)
   claim is_first_reached_at(@scale, @history, @level, result)
   claim if result is some(date) {
@@ -97,7 +100,7 @@ pub fn Timeline.reached_at(self) -> Moment? {
   }
 
   if @level == 0 { return none }
-  @known_date else date_by_replay(@scale, @history, @level)
+  @known_date else date_by_replay(scale, @history, @level)
 }
 
 // Counts the increments again in order of time, and returns the time of the one that completes a
