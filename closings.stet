@@ -121,7 +121,7 @@ pub fn Closings.merge(edit self, ours: Map<K, Int>, other: Closings<K>, theirs: 
   @key_times.merge(ours, other.key_times, theirs)
   close_all(edit @closed, other.closed)
 
-  // The prover finds this by itself for simple keys, but an importer's release needs it for a Date.
+  // This step keeps the search short, since an importer's release repeats it for its type of key.
   proof merged_sides_are_on_time(@history, old @closed, other.history, other.closed, @closed)
   @history = proof_only(@history + other.history)
 }

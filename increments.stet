@@ -27,7 +27,9 @@ pub spec fn true_total<K: Key>(history: [Increment<K>], key: K) -> Int {
   history.sum(increment => if increment.key == key { increment.amount } else { 0 })
 }
 
-// Whether every key was really added, and no total is above the true one.
+// Whether every key was really added, and no total is above the true one. It's opaque because it
+// sums the history for each key, and both trackers claim it, so it would slow every proof about
+// them. Their methods keep it true by the lemmas in proofs/, and needn't look inside it.
 pub spec fn is_within<K: Key>(totals: Map<K, Int>, history: [Increment<K>]) -> Bool {
   opaque
 
@@ -51,7 +53,8 @@ pub spec fn has_few_keys<K: Key>(history: [Increment<K>], most: Int) -> Bool {
   }
 }
 
-// Whether the true totals reach a level.
+// Whether the true totals reach a level. It's opaque because it speaks of every possible Map, and
+// the claims about dates use it at every moment, which would give the prover far too much to try.
 pub spec fn truly_reaches<K: Key>(scale: Scale, history: [Increment<K>], level: Int) -> Bool {
   opaque
 
