@@ -16,10 +16,13 @@
 
 ## Other rules
 - A finished score may be negative, and so may a listed threshold.
-- A key that has never been added counts toward nothing, even if a threshold is 0 or less.
-- Merging doesn't look for duplicates, so whatever both sides have seen counts twice.
+- A key exists from the time of its earliest increment, even one of 0. A key that has never been added counts toward nothing, even if a threshold is 0 or less.
+- A key can be closed without having been added, and that doesn't make it exist. A plan's new keys have been neither added nor closed.
+- A merge adds up the totals of a key that both sides have. It doesn't look for duplicates, so whatever both have seen counts twice.
 - A merge needs scales of the same kind with the same numbers. `standard()` is `linear(1, 1)`, and a tabulated scale is a listed one.
 - Keyed sketches of different capacities can be merged, and the result has the capacity of the one that's merged into.
 - Keys that tie for a `KeyedSketch`'s last places draw lots. The seed is fixed, so the same calls always give the same answers.
 - A `KeyedSketch` only refuses an overflow of the totals that it has kept.
-- A plan lists its smallest top-ups first.
+- The plan for a level that I already have is empty, and costs 0.
+- Past its next level, a `Sketch` asks for the lowest score that it wouldn't round below the level that I named. If the scale ends before there's such a score, it asks for the top level's threshold.
+- An endless scale's top level is the last one whose threshold fits an Int.
