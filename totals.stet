@@ -156,6 +156,7 @@ pub fn credit_all<K: Key + Copy + Owned>(
   }
 
   for key, amount in more {
+    // Each credit keeps these three. They're stated so that no importer's release has to find them.
     invariant is_counted(scale, totals, ladder) and ladder.level >= old ladder.level
     invariant keeps_positions(totals, old totals)
     invariant if more.is_empty() { ladder.level == old ladder.level }
